@@ -1,0 +1,23 @@
+# Notes
+
+## Open questions about the spec
+- **Is an immediate bundle "earlier" than a timed bundle that encloses it?** We say yes, and refuse
+  the packet, even if the enclosing bundle is overdue. Only the tags are compared, so the answer
+  never depends on when the packet arrives.
+- **Does "together" cover a nested bundle?** OSC 1.0 doesn't ask for that. We send all of a packet's
+  messages that have the same time tag as one bundle, in the packet's order, however they were
+  nested. Those with different tags go out separately, the earliest tag first.
+- **Who may send cues or register?** The spec doesn't say, and OSC has no sign-in. Anyone who can
+  reach the port may do both.
+- **What about dates from 7 February 2036?** OSC 1.0's time tags end there. A tag is always read as
+  a time since 1900, so one that has wrapped around counts as overdue.
+
+## Rules that must always hold
+1. No cue reaches my stand before its time.
+2. A cue goes out as soon as it's due, and at once if it's overdue or immediate. None is lost in the
+   server, or sent twice.
+3. If a nested bundle is timed before the one around it, no stand gets any of that packet, and the
+   log says why. The same goes for a packet that's refused for any other reason.
+4. The messages of one bundle reach my stand together, unchanged and in their original order.
+5. My stand gets the messages for the addresses that it registered, and no others.
+6. Nothing that arrives on the port stops the server, or makes it grow without limit.

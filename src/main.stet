@@ -1,0 +1,26 @@
+// dispatcher --listen HOST:PORT
+//
+// Relays Open Sound Control cues from a conductor's console to the displays on music stands.
+
+import cli
+import io
+import net
+import serving
+import tasks
+import ./dispatcher
+
+data Options is cli.Cli {
+  listen: net.Address,  // where the console and the displays send their packets
+}
+
+// The exit code is 2 for a bad option, and 1 for any other failure.
+fn main() -> u8 {
+  Options { listen } = cli.read<Options>("dispatcher") catch e { return cli.report(e) }
+  _serving = serving.begin()
+  socket = net.listen_udp(listen.host, listen.port)
+  port = LocalPort.of_socket(socket) else return io.report(1, "dispatcher: the socket failed")
+  Console.line("listening on {listen.line_with_port(port)}")
+  was_told_to_stop =
+    tasks.cancel_when(() => dispatcher.serve(socket), () => { _ = Signal.wait_for_term() })
+  if was_told_to_stop { 0 } else { io.report(1, "dispatcher: the socket failed") }
+}

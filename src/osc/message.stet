@@ -1,0 +1,99 @@
+// An OSC message: an address, a string of type tags, and an argument for each tag. The server
+// checks that a message is well formed, and then keeps its bytes, to send them on unchanged.
+import cursor { Cursor }
+
+pub table Malformed | reason: LogLine {
+  truncated         | "it ends in the middle of a field"
+  bad_padding       | "a string or a blob isn't padded with zeros"
+  bad_address       | "a message's address isn't valid"
+  no_type_tags      | "a message has arguments but no type tags"
+  unknown_type      | "a message has an argument of an unknown type"
+  unbalanced_array  | "the brackets in a message's type tags don't balance"
+  extra_bytes       | "a message goes on after its last argument"
+}
+
+pub type Message { pub readonly address: Text, pub readonly bytes: List<u8> }
+
+pub fn read(bytes: [u8]) -> Message fails Malformed {
+  var input = cursor.new(bytes)
+  address = read_string(edit input).utf8() else fail :bad_address
+  if not address.starts_with("/") { fail :bad_address }
+  skip_arguments(edit input, read_type_tags(edit input))
+  if not input.is_at_end() { fail :extra_bytes }
+  Message { address, bytes }
+}
+
+// Returns the arguments, or none unless they are all strings.
+pub fn Message.strings(self) -> List<List<u8>>? fails Malformed {
+  var input = cursor.new(@bytes), strings = List<List<u8>>()
+  _ = read_string(edit input)
+  for tag in read_type_tags(edit input) {
+    if tag != 's' { return none }
+    strings.push(read_string(edit input))
+  }
+
+  strings
+}
+
+// Older senders leave the type tags out, which is harmless if there are no arguments.
+fn read_type_tags(edit input: Cursor) -> [u8] fails Malformed {
+  if input.is_at_end() { return [] }
+  if not input.rest.starts_with(",") { fail :no_type_tags }
+  read_string(edit input).strip_prefix(",") else fail :no_type_tags
+}
+
+fn skip_arguments(edit input: Cursor, type_tags: [u8]) fails Malformed {
+  var open_arrays = 0
+  for tag in type_tags {
+    match tag {
+      'i' | 'f' | 'c' | 'r' | 'm' => _ = read_bytes(edit input, 4)
+      'h' | 'd' | 't' => _ = read_bytes(edit input, 8)
+      's' | 'S' => _ = read_string(edit input)
+      'b' => skip_padding(edit input, read_sized(edit input).size)
+      'T' | 'F' | 'N' | 'I' => {}
+      '[' => open_arrays += 1
+      ']' if open_arrays > 0 => open_arrays -= 1
+      ']' => fail :unbalanced_array
+      else => fail :unknown_type
+    }
+  }
+
+  if open_arrays > 0 { fail :unbalanced_array }
+}
+
+fn read_bytes(edit input: Cursor, size: Int) -> [u8] fails Malformed {
+  input.bytes(size) catch _ { fail :truncated }
+}
+
+// Reads a 32-bit size, and then that many bytes.
+fn read_sized(edit input: Cursor) -> [u8] fails Malformed {
+  size = input.be32() catch _ { fail :truncated }
+  read_bytes(edit input, size)
+}
+
+fn read_string(edit input: Cursor) -> [u8] fails Malformed {
+  string = input.bytes_until(0) catch _ { fail :truncated }
+  skip_padding(edit input, string.size + 1)
+  string
+}
+
+fn skip_padding(edit input: Cursor, field_size: Int) fails Malformed {
+  if read_bytes(edit input, padding_after(field_size)).any(byte => byte != 0) { fail :bad_padding }
+}
+
+// Every field takes a multiple of four bytes.
+fn padding_after(field_size: Int) -> Int { (4 - field_size.floor_mod(4)) % 4 }
+
+// Writes a message that has one string argument.
+pub fn write(address: Str, argument: Str) -> List<u8> {
+  var out = List<u8>()
+  put_string(edit out, address)
+  put_string(edit out, ",s")
+  put_string(edit out, argument)
+  out
+}
+
+fn put_string(edit out: List<u8>, string: Str) {
+  out.extend(string)
+  out.grow_by(1 + padding_after(string.size + 1), 0)
+}

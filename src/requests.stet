@@ -1,0 +1,36 @@
+// The messages that a display sends to the server itself, and their replies.
+import net
+import ./displays { Displays, Refusal }
+import ./osc/address { Address }
+import ./osc/message { Message }
+
+const prefix = "/dispatcher/"
+
+pub data UnknownRequest {}
+
+pub fn is_request(address: Str) -> Bool { address.starts_with(prefix) }
+
+// Carries out a request, and returns the reply. An unknown one fails and gets no reply, since two
+// servers that answered each other's replies would never stop.
+pub fn answer(edit displays: Displays, peer: net.Peer, request: Message) -> List<u8> {
+  if request.address != "{prefix}register" { fail UnknownRequest {} }
+  displays.register(peer, addresses_in(request)) catch Refusal(refusal) {
+    Log.line("refused to register {name_of(peer)}: {refusal.reason}")
+    return message.write("{prefix}refused", refusal.name)
+  }
+
+  message.write("{prefix}done", "register")
+}
+
+fn addresses_in(request: Message) -> List<Address> {
+  strings = request.strings() else fail Refusal.bad_addresses
+  strings.map(string => {
+    wanted = address.read(string) else fail Refusal.bad_addresses
+    if is_request(wanted.text) { fail Refusal.bad_addresses }
+    wanted
+  })
+}
+
+pub fn name_of(peer: net.Peer) -> LogLine {
+  if peer.endpoint() is some(endpoint) { "{endpoint}" } else { "a local socket" }
+}

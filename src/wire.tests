@@ -1,0 +1,9 @@
+// Builds OSC packets for the tests, from the protocol's words and with none of the server's code.
+
+fn padded(text: Str) -> Text { text + "\0".repeat(4 - text.size % 4) }
+
+// A message whose arguments are strings.
+pub fn message(address: Str, strings: [Str] = []) -> List<u8> {
+  arguments = strings.map(string => padded(string)).join("")
+  concat([padded(address), padded(",{"s".repeat(strings.size)}"), arguments])
+}

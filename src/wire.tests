@@ -7,3 +7,8 @@ pub fn message(address: Str, strings: [Str] = []) -> List<u8> {
   arguments = strings.map(string => padded(string)).join("")
   concat([padded(address), padded(",{"s".repeat(strings.size)}"), arguments])
 }
+
+pub fn bundle(time: u64, elements: [List<u8>]) -> List<u8> {
+  sized = elements.flat_map(element => concat([u32(element.size).be_bytes(), element]))
+  concat(["#bundle\0", time.be_bytes(), sized])
+}

@@ -10,6 +10,7 @@ pub table Malformed | reason: LogLine {
   unknown_type      | "a message has an argument of an unknown type"
   unbalanced_array  | "the brackets in a message's type tags don't balance"
   extra_bytes       | "a message goes on after its last argument"
+  too_deep          | "its bundles are nested too deeply"
 }
 
 pub type Message { pub readonly address: Text, pub readonly bytes: List<u8> }
@@ -66,7 +67,7 @@ fn read_bytes(edit input: Cursor, size: Int) -> [u8] fails Malformed {
 }
 
 // Reads a 32-bit size, and then that many bytes.
-fn read_sized(edit input: Cursor) -> [u8] fails Malformed {
+internal fn read_sized(edit input: Cursor) -> [u8] fails Malformed {
   size = input.be32() catch _ { fail :truncated }
   read_bytes(edit input, size)
 }

@@ -1,0 +1,24 @@
+// An OSC packet is a message or a bundle. A bundle is "#bundle", a time tag, and any number of
+// packets, each with its size before it.
+import cursor
+import ./message { Malformed, Message }
+import ./time_tag { TimeTag }
+
+const bundle_mark = "#bundle\0"
+const header_size = 16
+
+pub type Packet = message(Message) | bundle(time: TimeTag, elements: List<Packet>)
+
+pub fn read(bytes: [u8]) -> Packet fails Malformed {
+  read_nested(bytes) catch TooDeep(_) { fail Malformed.too_deep }
+}
+
+fn read_nested(bytes: [u8]) -> Packet {
+  max_depth 64
+
+  if not bytes.starts_with(bundle_mark) { return :message(message.read(bytes)) }
+  time = bytes.be64(bundle_mark.size) else fail Malformed.truncated
+  var input = cursor.new(bytes[header_size..]), elements = List<Packet>()
+  while not input.is_at_end() { elements.push(read_nested(message.read_sized(edit input))) }
+  :bundle(TimeTag(time), elements)
+}

@@ -1,0 +1,40 @@
+// An OSC time tag counts from the start of 1900 (UTC), in units of 2^-32 seconds.
+
+pub type TimeTag = distinct u64
+
+// This tag means "immediately". Read as a time it's in 1900, so it needs no case of its own: it's
+// always overdue, and earlier than any real time.
+pub const immediately: TimeTag = TimeTag(1)
+
+const seconds_from_1900_to_1970 = 2_208_988_800
+const units_per_second = 1 << 32
+
+// Returns the first reading of the clock that isn't before the tag. The clock counts whole
+// microseconds, so this has to round up, or a cue could be early.
+pub fn TimeTag.moment(self) -> Moment {
+  seconds = Int(u64(self) >> 32) - seconds_from_1900_to_1970
+  fraction = Int(u64(self) & 0xffff_ffff)
+  Moment.from_seconds(seconds) + (fraction * 1_000_000).ceil_div(units_per_second) * 1us
+}
+
+pub fn TimeTag.is_due(self, now: Moment) -> Bool {
+  claim result == @has_come(now)
+
+  @moment() <= now
+}
+
+// Compares the two times exactly, with no rounding. 1900 to 1969 had 17 leap days.
+pub spec fn TimeTag.has_come(self, now: Moment) -> Bool {
+  micros_since_1900 = now.micros() + (70 * 365 + 17) * 86_400 * 1_000_000
+  Int(u64(self)) * 1_000_000 <= micros_since_1900 * 4_294_967_296
+}
+
+pub proof fn immediately_never_waits(now: Moment) {
+  claim if now >= Moment.epoch() { immediately.is_due(now) }
+}
+
+pub TimeTag is Shown {
+  fn text(self) -> LogLine {
+    if self == immediately { "immediately" } else { "{@moment()}" }
+  }
+}

@@ -12,3 +12,9 @@ pub fn bundle(time: u64, elements: [List<u8>]) -> List<u8> {
   sized = elements.flat_map(element => concat([u32(element.size).be_bytes(), element]))
   concat(["#bundle\0", time.be_bytes(), sized])
 }
+
+// The time tag for a moment, rounded down.
+pub fn tag_at(moment: Moment) -> u64 {
+  micros = i128(moment.micros() + 2_208_988_800_000_000)
+  u64(micros * 4_294_967_296 / 1_000_000)
+}

@@ -22,3 +22,8 @@ fn read_nested(bytes: [u8]) -> Packet {
   while not input.is_at_end() { elements.push(read_nested(message.read_sized(edit input))) }
   :bundle(TimeTag(time), elements)
 }
+
+// Returns how many bytes a bundle of these messages takes.
+pub fn bundle_size(messages: [Message]) -> Int {
+  header_size + messages.sum(each => 4 + each.bytes.size)
+}

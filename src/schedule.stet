@@ -1,0 +1,54 @@
+// The cues that are waiting for their time.
+import ./cues { Cue }
+
+pub data Limits { cues: Size = 10_000, bytes: Size = 16 << 20 }
+
+pub data Full {}
+
+// Cues with the same time stay in the order that they arrived.
+pub type Schedule { limits: Limits, pub readonly waiting: List<Cue> = [], bytes: Int = 0 }
+  claim every i in 0..@waiting.size, j in 0..i { @waiting[j].time <= @waiting[i].time }
+  claim @bytes == @waiting.sum(cue => cue.size())
+  claim @waiting.size <= @limits.cues and @bytes <= @limits.bytes
+
+pub fn new(limits: Limits = Limits {}) -> Schedule { Schedule { limits } }
+
+// Takes all of a packet's cues, or none of them. Returns those that are due already, which need no
+// room, and holds the rest.
+pub fn Schedule.admit(edit self, cues: [Cue], now: Moment) -> List<Cue> fails Full {
+  spec to_hold = cues.filter(cue => not cue.time.is_due(now))
+  spec wanted = old @waiting + to_hold
+  claim fails == (wanted.size > @limits.cues or wanted.sum(cue => cue.size()) > @limits.bytes)
+  claim if fails { identical(self, old self) }
+  claim if succeeds {
+    result == cues.filter(cue => cue.time.is_due(now)) and is_permutation(@waiting, wanted)
+  }
+
+  later = cues.filter(cue => not cue.time.is_due(now))
+  bytes = @bytes + later.sum(cue => cue.size())
+  if @waiting.size + later.size > @limits.cues or bytes > @limits.bytes { fail Full {} }
+  for done, cue in later {
+    invariant is_permutation(@waiting, old @waiting + later[..done])
+
+    @waiting.insert(@waiting.partition_point(other => other.time <= cue.time), cue)
+  }
+
+  @bytes = bytes
+  cues.filter(cue => cue.time.is_due(now))
+}
+
+// Removes and returns the cues whose time has come, earliest first.
+pub fn Schedule.take_due(edit self, now: Moment) -> List<Cue> {
+  claim result + @waiting == old @waiting
+  claim every cue in result { cue.time.has_come(now) }
+  claim every cue in @waiting { not cue.time.has_come(now) }
+
+  count = @waiting.partition_point(cue => cue.time.is_due(now))
+  if count == 0 { return [] }
+  later = @waiting.split_off(count)
+  due = replace(edit @waiting, later)
+  @bytes -= due.sum(cue => cue.size())
+  due
+}
+
+pub fn Schedule.next_moment(self) -> Moment? { @waiting.first().map(cue => cue.time.moment()) }

@@ -1,0 +1,63 @@
+import ./osc/message
+import ./osc/time_tag { TimeTag, immediately }
+import ./wire
+
+fn at(second: Int) -> Moment { Moment.from_seconds(second) }
+
+// With a name of up to two letters, a cue takes 28 bytes.
+fn cue_at(second: Int, name: Str) -> Cue {
+  time = TimeTag(wire.tag_at(at(second)))
+  Cue { time, messages: [message.read(wire.message("/{name}"))] }
+}
+
+test "cues come out by time, and then in the order that they arrived" {
+  var schedule = new()
+  (a, b, c, d) = (cue_at(20, "a"), cue_at(10, "b"), cue_at(20, "c"), cue_at(30, "d"))
+  for cue in [a, d, b, c] { expect schedule.admit([cue], at(0)).is_empty() }
+  expect schedule.next_moment() == at(10)
+  expect schedule.take_due(at(10) - 1us).is_empty()
+  expect schedule.take_due(at(20)) == [b, a, c]
+  expect schedule.take_due(at(99)) == [d]
+  expect schedule.next_moment() is none
+}
+
+test "a packet that doesn't all fit is refused whole, but a due cue needs no room" {
+  var schedule = new(each(Limits { cues: 2 }, Limits { bytes: 2 * 28 }))
+  _ = schedule.admit([cue_at(10, "a")], at(5))
+  expect schedule.admit([cue_at(1, "b"), cue_at(11, "c"), cue_at(12, "d")], at(5)) fails Full {}
+  expect schedule.admit([cue_at(1, "b"), cue_at(11, "c")], at(5)) == [cue_at(1, "b")]
+
+  now = Cue { ..cue_at(0, "e"), time: immediately }
+  expect schedule.admit([now], at(5)) == [now]
+
+  expect schedule.take_due(at(10)) == [cue_at(10, "a")]
+  expect schedule.admit([cue_at(12, "d")], at(10)).is_empty()
+}
+
+type Second = Int where 0 <= it <= 5
+type Step = arrive(time: Second, now: Second) | tick(now: Second)
+
+// The clock may go backward here, as a real one can.
+test "a schedule agrees with a plain list" (steps: List<Step>) {
+  var schedule = new(Limits { cues: 4 }), model = List<(Int, Text)>()
+  for number, step in steps {
+    match step {
+      :arrive(time, now) => {
+        cue = cue_at(time, "{number}")
+        if time <= now {
+          expect schedule.admit([cue], at(now)) == [cue]
+        } else if model.size == 4 {
+          expect schedule.admit([cue], at(now)) fails Full {}
+        } else {
+          expect schedule.admit([cue], at(now)).is_empty()
+          model.push((time, "{number}"))
+        }
+      }
+      :tick(now) => {
+        due = model.filter(((time, _)) => time <= now).sorted_by(((time, _)) => time)
+        expect schedule.take_due(at(now)) == due.map(((time, name)) => cue_at(time, name))
+        model.retain(((time, _)) => time > now)
+      }
+    }
+  }
+}

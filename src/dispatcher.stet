@@ -1,45 +1,111 @@
 // The server's loop. One task owns all of the state, and handles one datagram at a time.
 import net
 import tasks
+import ./cues { Cue, RunsBackward }
 import ./displays { Displays }
 import ./osc/message { Malformed }
+import ./osc/packet { Packet }
 import ./requests { UnknownRequest, name_of }
+import ./schedule { Full, Schedule }
 
 // No UDP datagram is larger, so none is dropped without a line in the log.
 const receive_limit = 65_535
 
-type Dispatcher { socket: net.SocketId, displays: Displays }
+// The most that a datagram can carry over IPv4.
+const send_limit = 65_507
+
+// A wait doesn't notice when the clock is set, so the clock is read this often while a cue waits.
+const clock_check_interval = 100ms
+
+type Unsendable = too_large | request_in_bundle
+
+type Dispatcher { socket: net.SocketId, displays: Displays, schedule: Schedule }
 
 // Returns true once it's canceled, or false if the socket fails.
 pub fn serve(socket: net.Socket) -> Bool {
-  var dispatcher = Dispatcher { socket: socket.id(), displays: displays.new() }
+  var dispatcher = Dispatcher {
+    socket: socket.id(),
+    displays: displays.new(),
+    schedule: schedule.new(),
+  }
+
   var datagram = List<u8>()
   while tasks.yield_now() {
     datagram.clear()
-    match Udp.receive(socket, edit datagram, receive_limit) {
-      :ok(_, sender) => dispatcher.receive(sender, datagram)
+    timeout = time_to_wait(dispatcher.schedule, Clock.now())
+    received = tasks.limit_waits(timeout, () => Udp.receive(socket, edit datagram, receive_limit))
+
+    // Both steps use one reading of the clock, so that a new cue can't overtake a waiting one.
+    now = Clock.now()
+    dispatcher.send_cues(dispatcher.schedule.take_due(now))
+    match received {
+      :ok(_, sender) => dispatcher.receive(sender, datagram, now)
       :refused | :timed_out | :canceled => {}
       :closed | :malformed => return false
     }
   }
 
+  Log.line("stopping; cues still waiting: {dispatcher.schedule.waiting.size}")
   true
 }
 
-fn Dispatcher.receive(edit self, sender: net.Peer, datagram: [u8]) {
-  @accept(sender, datagram) catch e {
+fn time_to_wait(schedule: Schedule, now: Moment) -> Duration {
+  next = schedule.next_moment() else return forever
+  (next - now).clamp(0s, clock_check_interval)
+}
+
+fn Dispatcher.receive(edit self, sender: net.Peer, datagram: [u8], now: Moment) {
+  @accept(sender, packet.read(datagram), now) catch e {
     reason: LogLine = match e {
       Malformed(malformed) => malformed.reason
       UnknownRequest(_) => "it isn't a request that the server knows"
+      RunsBackward { enclosing, nested } =>
+        "a nested bundle ({nested}) is timed earlier than the bundle enclosing it ({enclosing})"
+      Unsendable(:too_large) => "as a bundle it wouldn't fit in a datagram"
+      Unsendable(:request_in_bundle) => "a request to the server can't be in a bundle"
+      Full(_) => "too many cues are waiting"
     }
 
     Log.line("refused a packet from {name_of(sender)}: {reason}")
   }
 }
 
-fn Dispatcher.accept(edit self, sender: net.Peer, datagram: [u8]) {
-  reply = requests.answer(edit @displays, sender, message.read(datagram))
-  @send(sender, reply)
+// Every check comes before the first send, so that no stand acts on part of a refused packet.
+fn Dispatcher.accept(edit self, sender: net.Peer, packet: Packet, now: Moment) {
+  if packet is :message(request) and requests.is_request(request.address) {
+    return @send(sender, requests.answer(edit @displays, sender, request))
+  }
+
+  new_cues = cues.split(packet)
+  for cue in new_cues { check_sendable(cue) }
+  @send_cues(@schedule.admit(new_cues, now))
+}
+
+fn check_sendable(cue: Cue) fails Unsendable {
+  if cue.size() > send_limit { fail :too_large }
+  if cue.messages.any(each => requests.is_request(each.address)) { fail :request_in_bundle }
+}
+
+fn Dispatcher.send_cues(self, due: [Cue]) {
+  for cue in due {
+    // This lets a shutdown in during a long backlog.
+    if not tasks.yield_now() { return }
+    @send_cue(cue)
+  }
+}
+
+fn Dispatcher.send_cue(self, cue: Cue) {
+  var is_wanted = false
+  for peer, display in @displays.by_peer {
+    if display.bundle_for(cue) is some(bundle) {
+      @send(peer, bundle)
+      is_wanted = true
+    }
+  }
+
+  if not is_wanted and cue.messages.first() is some(first) {
+    Log.line("no display is registered for the cue that begins with {first.address}")
+  }
 }
 
 fn Dispatcher.send(self, peer: net.Peer, datagram: [u8]) {

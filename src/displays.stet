@@ -1,6 +1,9 @@
 // The displays that have registered, and the addresses that each of them wants.
 import net
+import ./cues { Cue }
 import ./osc/address { Address }
+import ./osc/message { Message }
+import ./osc/packet
 
 pub const max_displays = 256
 pub const max_addresses = 16  // for each display
@@ -28,4 +31,17 @@ pub fn Displays.register(edit self, peer: net.Peer, take addresses: List<Address
   if addresses.size > max_addresses { fail :too_many_addresses }
   if @by_peer.size >= max_displays and not @by_peer.has(peer) { fail :too_many_displays }
   @by_peer[peer] = Display { addresses }
+}
+
+pub fn Display.wants(self, message: Message) -> Bool {
+  @addresses.any(wanted => wanted.text == message.address)
+}
+
+// Returns the one datagram that this display gets for a cue, or none if it wants none of it.
+pub fn Display.bundle_for(self, cue: Cue) -> List<u8>? {
+  spec wanted = cue.messages.filter(message => @wants(message))
+  claim (result is none) == wanted.is_empty()
+  claim if result is some(bytes) { bytes == packet.bundle_bytes(cue.time, wanted) }
+
+  packet.write_bundle(cue.time, cue.messages, message => @wants(message))
 }

@@ -1,6 +1,7 @@
 // These tests run the real main on a simulated network and clock.
-import server/scenarios { checkpoint, send_sigterm, udp_connect_to, write_bytes }
-import ./wire { message }
+import tasks
+import server/scenarios { checkpoint, move_clock, send_sigterm, udp_connect_to, wait, write_bytes }
+import ./wire { bundle, message }
 
 with scenarios
 
@@ -13,6 +14,24 @@ fn send(client: Str, datagram: [u8], limit: Duration = 10ms) -> List<u8> {
   udp_connect_to(client, 8090)
   write_bytes(client, datagram, limit).bytes()
 }
+
+fn receive(stand: Str, limit: Duration = 10ms) -> List<u8> { send(stand, [], limit) }
+
+// Expects silence until just before `moment`, and returns what arrives just after it. Reading the
+// clock after a receive would be less exact, since a scene pauses once a datagram has arrived.
+fn receive_at(stand: Str, moment: Moment) -> List<u8> {
+  expect receive(stand, moment - now() - 1ms).is_empty()
+  receive(stand, 3ms)
+}
+
+// The console never gets a reply.
+fn cue(datagram: [u8]) { expect send("console", datagram, 1ms).is_empty() }
+
+fn now() -> Moment { Moment.from_ms(checkpoint().at) }
+
+fn tag_in(delay: Duration) -> u64 { wire.tag_at(now() + delay) }
+
+fn page(number: Int) -> List<u8> { message("/page", ["{number}"]) }
 
 fn register(stand: Str, addresses: [Str]) {
   expect send(stand, message("/dispatcher/register", addresses))
@@ -33,7 +52,7 @@ test "a display registers, or is told why it can't" {
   })
 }
 
-test "a datagram that isn't a request is logged, and gets no reply" {
+test "a malformed datagram or an unknown request is logged, and gets no reply" {
   with_server(() => {
     since = checkpoint()
     expect send("stranger", "hello").is_empty()
@@ -43,10 +62,107 @@ test "a datagram that isn't a request is logged, and gets no reply" {
   })
 }
 
-test "a shutdown doesn't wait for a packet" {
+test "an immediate or overdue cue goes out at once, as a bundle" {
   with_server(() => {
+    register("violin", ["/page"])
+    cue(page(1))
+    expect receive("violin") == bundle(1, [page(1)])
+    for time in [0, 1, tag_in(-1h), tag_in(0s)] {
+      cue(bundle(time, [page(2)]))
+      expect receive("violin") == bundle(time, [page(2)])
+    }
+  })
+}
+
+test "each cue is held until its own time, and is sent once" {
+  with_server(() => {
+    register("violin", ["/page"])
+    start = now()
+    (first, second) = (tag_in(1234ms), tag_in(5s))
+    cue(bundle(first, [bundle(second, [page(2)]), page(1)]))
+    expect receive_at("violin", start + 1234ms) == bundle(first, [page(1)])
+    expect receive_at("violin", start + 5s) == bundle(second, [page(2)])
+    expect receive("violin", 10s).is_empty()
+  })
+}
+
+test "a waiting cue follows the clock when it's set back or forward" {
+  with_server(() => {
+    register("violin", ["/page"])
+    packet = bundle(tag_in(2s), [page(1)])
+    cue(packet)
+    move_clock(-1h)
+    expect receive("violin", 5s).is_empty()
+    move_clock(1h)
+    expect receive("violin", 110ms) == packet
+  })
+}
+
+test "each display gets just its own messages, once, together and in order" {
+  with_server(() => {
+    register("violin", ["/page", "/bow", "/page"])
+    register("horn", ["/mute", "/page"])
+    register("harp", ["/pedal"])
+    (bow, mute) = (message("/bow"), message("/mute"))
+    cue(bundle(1, [page(2), mute, bow, page(1)]))
+    expect receive("violin") == bundle(1, [page(2), bow, page(1)])
+    expect receive("horn") == bundle(1, [page(2), mute, page(1)])
+    for stand in ["violin", "horn", "harp"] { expect receive(stand).is_empty() }
+  })
+}
+
+test "a cue goes to the displays that are registered when it's due" {
+  with_server(() => {
+    register("violin", ["/page"])
+    packet = bundle(tag_in(1s), [page(1)])
+    cue(packet)
+    register("violin", ["/bow"])
+    register("horn", ["/page"])
+    expect receive("horn", 2s) == packet
+    expect receive("violin").is_empty()
+
+    since = checkpoint()
+    cue(message("/pedal"))
+    expect since.was_logged("no display is registered for the cue that begins with /pedal")
+  })
+}
+
+test "no part of a refused packet goes out, and the log says why" {
+  with_server(() => {
+    register("violin", ["/page"])
+    for (bad, reason) in [
+      (bundle(tag_in(3s), [bundle(tag_in(2s), [page(3)])]), "is timed earlier than the bundle"),
+      (bundle(tag_in(3s), [bundle(1, [page(3)])]), "a nested bundle (immediately) is timed"),
+      (message("page"), "a message's address isn't valid"),
+      (message("/dispatcher/register", ["/page"]), "can't be in a bundle"),
+    ] {
+      since = checkpoint()
+      cue(bundle(1, [page(1), bundle(tag_in(1s), [page(2)]), bad]))
+      expect since.was_logged(reason)
+      expect receive("violin", 5s).is_empty()
+    }
+  })
+}
+
+test "consoles that send at once each get their bundle through whole" {
+  with_server(() => {
+    register("violin", ["/page"])
+    time = tag_in(10s)
+    packets = List.filled_by(3, i => bundle(time, [page(i), page(i + 10)]))
+    simulate(only: [], () => tasks.each_index(3, i => { _ = send("console-{i}", packets[i]) }))
+    wait(10s)
+    expect List.filled_by(3, _ => receive("violin")).sorted() == packets
+  })
+}
+
+test "a shutdown neither waits for a cue nor sends it early" {
+  with_server(() => {
+    register("violin", ["/page"])
+    cue(bundle(tag_in(5s), [page(1)]))
     since = checkpoint()
     send_sigterm()
     expect since.exit_codes() == [0] and checkpoint().at - since.at < 1000
+    expect since.was_logged("stopping; cues still waiting: 1")
+    expect receive("violin", 10s).is_empty()
   })
 }

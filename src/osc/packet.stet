@@ -27,3 +27,33 @@ fn read_nested(bytes: [u8]) -> Packet {
 pub fn bundle_size(messages: [Message]) -> Int {
   header_size + messages.sum(each => 4 + each.bytes.size)
 }
+
+// Writes a bundle of the messages that `is_wanted` accepts, or returns none if there are none.
+pub fn write_bundle(
+  time: TimeTag,
+  messages: [Message],
+  is_wanted: pure fn(Message) -> Bool,
+) -> List<u8>? {
+  spec wanted = messages.filter(is_wanted)
+  claim (result is none) == wanted.is_empty()
+  claim if result is some(bytes) { bytes == bundle_bytes(time, wanted) }
+
+  var out = concat([bundle_mark, u64(time).be_bytes()])
+  for done, each in messages {
+    invariant out == bundle_bytes(time, messages[..done].filter(is_wanted))
+
+    if is_wanted(each) {
+      out.put_be32(u32(each.bytes.size))
+      out.extend(each.bytes)
+    }
+  }
+
+  if out.size > header_size { out } else { none }
+}
+
+// The bytes of a bundle that holds just these messages, in this order.
+pub spec fn bundle_bytes(time: TimeTag, messages: [Message]) -> [u8] {
+  "#bundle\0".bytes
+    + big_endian_bytes(Int(u64(time)), 8)
+    + messages.flat_map(each => big_endian_bytes(each.bytes.size, 4) + each.bytes)
+}

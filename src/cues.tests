@@ -5,7 +5,7 @@ fn note(address: Str) -> List<u8> { wire.message(address) }
 // Returns each cue as its tag and its messages' addresses.
 fn cues_in(bytes: [u8]) -> List<Text> {
   split(packet.read(bytes))
-    .map(cue => "{u64(cue.time)} {cue.messages.map(each => each.address).join("")}")
+    .map(cue => "{u64(cue.time)} {cue.messages.map(each => each.address.text).join("")}")
 }
 
 test "a message on its own is an immediate cue" { expect cues_in(note("/a")) == ["1 /a"] }

@@ -72,7 +72,7 @@ fn Dispatcher.receive(edit self, sender: net.Peer, datagram: [u8], now: Moment) 
 
 // Every check comes before the first send, so that no stand acts on part of a refused packet.
 fn Dispatcher.accept(edit self, sender: net.Peer, packet: Packet, now: Moment) {
-  if packet is :message(request) and requests.is_request(request.address) {
+  if packet is :message(request) and requests.is_request(request.address.text) {
     return @send(sender, requests.answer(edit @displays, sender, request))
   }
 
@@ -83,7 +83,7 @@ fn Dispatcher.accept(edit self, sender: net.Peer, packet: Packet, now: Moment) {
 
 fn check_sendable(cue: Cue) fails Unsendable {
   if cue.size() > send_limit { fail :too_large }
-  if cue.messages.any(each => requests.is_request(each.address)) { fail :request_in_bundle }
+  if cue.messages.any(each => requests.is_request(each.address.text)) { fail :request_in_bundle }
 }
 
 fn Dispatcher.send_cues(self, due: [Cue]) {
@@ -104,7 +104,7 @@ fn Dispatcher.send_cue(self, cue: Cue) {
   }
 
   if not is_wanted and cue.messages.first() is some(first) {
-    Log.line("no display is registered for the cue that begins with {first.address}")
+    Log.line("no display is registered for the cue that begins with {first.address.text}")
   }
 }
 

@@ -34,7 +34,7 @@ pub fn Displays.register(edit self, peer: net.Peer, take addresses: List<Address
 }
 
 pub fn Display.wants(self, message: Message) -> Bool {
-  @addresses.any(wanted => wanted.text == message.address)
+  @addresses.any(wanted => message.address.matches(wanted))
 }
 
 // Returns the one datagram that this display gets for a cue, or none if it wants none of it.

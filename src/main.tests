@@ -111,6 +111,19 @@ test "each display gets just its own messages, once, together and in order" {
   })
 }
 
+test "a message with wildcards reaches each display that it matches, once and unchanged" {
+  with_server(() => {
+    register("violin", ["/violin1/page", "/violin2/page"])
+    register("viola", ["/viola/page"])
+    register("horn", ["/horn/page"])
+    (strings, everyone) = (message("/viol*/page"), message("/*/*"))
+    cue(bundle(1, [strings, everyone]))
+    expect receive("violin") == bundle(1, [strings, everyone])
+    expect receive("viola") == bundle(1, [strings, everyone])
+    expect receive("horn") == bundle(1, [everyone])
+  })
+}
+
 test "a cue goes to the displays that are registered when it's due" {
   with_server(() => {
     register("violin", ["/page"])

@@ -13,7 +13,7 @@ pub fn is_request(address: Str) -> Bool { address.starts_with(prefix) }
 // Carries out a request, and returns the reply. An unknown one fails and gets no reply, since two
 // servers that answered each other's replies would never stop.
 pub fn answer(edit displays: Displays, peer: net.Peer, request: Message) -> List<u8> {
-  if request.address != "{prefix}register" { fail UnknownRequest {} }
+  if request.address.text != "{prefix}register" { fail UnknownRequest {} }
   displays.register(peer, addresses_in(request)) catch Refusal(refusal) {
     Log.line("refused to register {name_of(peer)}: {refusal.reason}")
     return message.write("{prefix}refused", refusal.name)

@@ -1,6 +1,7 @@
-// An OSC message: an address, a string of type tags, and an argument for each tag. The server
-// checks that a message is well formed, and then keeps its bytes, to send them on unchanged.
+// An OSC message: an address pattern, a string of type tags, and an argument for each tag. The
+// server checks that a message is well formed, and then keeps its bytes, to send them on unchanged.
 import cursor { Cursor }
+import ./pattern { Pattern }
 
 pub table Malformed | reason: LogLine {
   truncated         | "it ends in the middle of a field"
@@ -13,12 +14,11 @@ pub table Malformed | reason: LogLine {
   too_deep          | "its bundles are nested too deeply"
 }
 
-pub type Message { pub readonly address: Text, pub readonly bytes: List<u8> }
+pub type Message { pub readonly address: Pattern, pub readonly bytes: List<u8> }
 
 pub fn read(bytes: [u8]) -> Message fails Malformed {
   var input = cursor.new(bytes)
-  address = read_string(edit input).utf8() else fail :bad_address
-  if not address.starts_with("/") { fail :bad_address }
+  address = pattern.read(read_string(edit input)) else fail :bad_address
   skip_arguments(edit input, read_type_tags(edit input))
   if not input.is_at_end() { fail :extra_bytes }
   Message { address, bytes }

@@ -1,6 +1,6 @@
 test "the two messages that OSC 1.0 gives as examples" {
   frequency = concat(["/oscillator/4/frequency\0,f\0\0", [0x43, 0xdc, 0, 0]])
-  expect read(frequency).address == "/oscillator/4/frequency"
+  expect read(frequency).address.text == "/oscillator/4/frequency"
   expect read(frequency).bytes == frequency
 
   foo = concat([
@@ -9,7 +9,7 @@ test "the two messages that OSC 1.0 gives as examples" {
     "hello\0\0\0",
     [0x3f, 0x9d, 0xf3, 0xb6, 0x40, 0xb5, 0xb2, 0x2d],
   ])
-  expect read(foo).address == "/foo"
+  expect read(foo).address.text == "/foo"
 }
 
 test "every type of argument has its size, so no shorter message passes" {

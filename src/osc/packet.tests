@@ -42,7 +42,8 @@ test "a packet may have 64 levels" {
 test "a bundle is written with just the messages that are wanted" {
   (a, b, c) = (wire.message("/a", ["x"]), wire.message("/b"), wire.message("/c"))
   messages = [message.read(a), message.read(b), message.read(c)]
-  expect write_bundle(TimeTag(7), messages, each => each.address != "/b") == wire.bundle(7, [a, c])
+  expect write_bundle(TimeTag(7), messages, each => each.address.text != "/b")
+    == wire.bundle(7, [a, c])
   expect write_bundle(TimeTag(7), messages, _ => false) is none
   expect bundle_size(messages) == wire.bundle(7, [a, b, c]).size
 }

@@ -1,0 +1,88 @@
+fn is_match(pattern: Str, text: Str) -> Bool {
+  (read(pattern) else panic("not a pattern")).matches(
+    address.read(text) else panic("not an address")
+  )
+}
+
+test "each wildcard of OSC 1.0" {
+  expect is_match(
+    each(
+      "/violin2/page",
+      "/violin?/page",
+      "/*/*",
+      "/v*i*n2*/pa**ge",
+      "/violin[12]/page",
+      "/violin[1-3]/page",
+      "/violin[3-1]/page",
+      "/violin[!13-9]/page",
+      `/{viola,violin}2/page`,
+      `/{vi,viol}{ol,}in2/page{,s}`,
+    ),
+    "/violin2/page",
+  )
+  expect not is_match(
+    each(
+      "/violin2",
+      "/violin2/page/",
+      "/Violin2/page",
+      "/violin2?/page",
+      "/violin[13]/page",
+      "/violin[!1-3]/page",
+      "/violin[]2/page",
+      `/{viola,cello}2/page`,
+      "//page",
+    ),
+    "/violin2/page",
+  )
+}
+
+test "no wildcard matches a slash" {
+  expect not is_match(each("/*", "/a*", "/*b", "/a?b", "/a[!x]b", "/a[+-9]b"), "/a/b")
+}
+
+test "a minus sign at either end of a list, and a ! after its start, are plain characters" {
+  expect is_match(each("/[a-]", "/[-a]"), "/-")
+  expect not is_match("/[a-]", "/b")
+  expect is_match("/[a!]", "/!")
+}
+
+test "brackets must close within their name, and can't hold wildcards" {
+  expect read(each("", "a", "/[a", "/a]", `/{a`, `/a}`, "/[a/b]", `/{a/b}`, `/{a*}`, "/a,b"))
+    is none
+  expect read(each("/a b", "/#", "/é", "/[é]", "/a\n")) is none
+}
+
+test "the longest address, against patterns that would stall a search" {
+  longest = "/{"a".repeat(address.max_size - 1)}"
+  expect is_match("/{"*a".repeat(address.max_size - 1)}*", longest)
+  expect not is_match("/{"*a".repeat(address.max_size)}", longest)
+  expect not is_match("/{`{,a}`.repeat(5000)}b", longest)
+}
+
+// Each part of a pattern, with all the texts of up to three characters that it stands for.
+fn parts() -> List<(Text, List<Text>)> {
+  runs: List<Text> = ["", "a", "b", "aa", "ab", "ba", "bb"]
+  [
+    ("a", ["a"]),
+    ("b", ["b"]),
+    ("/", ["/"]),
+    ("?", ["a", "b"]),
+    ("*", runs + runs[3..].flat_map(run => [run + "a", run + "b"][..])),
+    ("[b-c]", ["b"]),
+    ("[!b]", ["a"]),
+    (`{,ab,b}`, ["", "ab", "b"]),
+  ]
+}
+
+test "every small pattern matches just the addresses that it spells out" {
+  all = parts()
+  ((first, starts), (second, middles), (third, ends)) = (each(all), each(all), each(all))
+  var spelled = Set<Text>()
+  for start in starts {
+    for middle in middles { spelled.extend(ends.map(end => "/{start}{middle}{end}")) }
+  }
+
+  for text in ["/a", "/b", "/aa", "/ab", "/ba", "/aab", "/abb", "/bab", "/a/a", "/a/b", "/b/a"] {
+    expect is_match("/{first}{second}{third}", text) == spelled.has(text)
+  }
+}

@@ -35,6 +35,8 @@ pub fn serve(socket: net.Socket) -> Bool {
     timeout = time_to_wait(dispatcher.schedule, Clock.now())
     received = tasks.limit_waits(timeout, () => Udp.receive(socket, edit datagram, receive_limit))
 
+    dispatcher.drop_silent_displays()
+
     // Both steps use one reading of the clock, so that a new cue can't overtake a waiting one.
     now = Clock.now()
     dispatcher.send_cues(dispatcher.schedule.take_due(now))
@@ -52,6 +54,12 @@ pub fn serve(socket: net.Socket) -> Bool {
 fn time_to_wait(schedule: Schedule, now: Moment) -> Duration {
   next = schedule.next_moment() else return forever
   (next - now).clamp(0s, clock_check_interval)
+}
+
+fn Dispatcher.drop_silent_displays(edit self) {
+  for peer in @displays.remove_expired(Clock.monotonic()) {
+    Log.line("dropped the display at {name_of(peer)}, which didn't register again in time")
+  }
 }
 
 fn Dispatcher.receive(edit self, sender: net.Peer, datagram: [u8], now: Moment) {
@@ -73,7 +81,7 @@ fn Dispatcher.receive(edit self, sender: net.Peer, datagram: [u8], now: Moment) 
 // Every check comes before the first send, so that no stand acts on part of a refused packet.
 fn Dispatcher.accept(edit self, sender: net.Peer, packet: Packet, now: Moment) {
   if packet is :message(request) and requests.is_request(request.address.text) {
-    return @send(sender, requests.answer(edit @displays, sender, request))
+    return @send(sender, requests.answer(edit @displays, sender, request, Clock.monotonic()))
   }
 
   new_cues = cues.split(packet)

@@ -8,13 +8,17 @@ import ./osc/packet
 pub const max_displays = 256
 pub const max_addresses = 16  // for each display
 
+// UDP doesn't say when a display has gone, so one that doesn't register again in this time is
+// dropped.
+const lease = 60s
+
 pub table Refusal    | reason: LogLine {
   bad_addresses      | "the arguments must be OSC addresses, with no wildcards"
   too_many_addresses | "there are too many addresses"
   too_many_displays  | "there are too many displays"
 }
 
-pub type Display { pub readonly addresses: List<Address> }
+pub type Display { pub readonly addresses: List<Address>, pub readonly expires: MonotonicTime }
   claim @addresses.size <= max_addresses
 
 // A display is known by the host and port that it sends from.
@@ -23,14 +27,29 @@ pub type Displays { pub readonly by_peer: Map<net.Peer, Display> = Map() }
 
 pub fn new() -> Displays { Displays {} }
 
-// Replaces whatever `peer` had registered.
-pub fn Displays.register(edit self, peer: net.Peer, take addresses: List<Address>) fails Refusal {
+// Replaces whatever `peer` had registered, and starts its lease again.
+pub fn Displays.register(
+  edit self,
+  peer: net.Peer,
+  take addresses: List<Address>,
+  now: MonotonicTime,
+) fails Refusal {
   claim if fails { identical(self, old self) }
 
   if addresses.is_empty() { fail :bad_addresses }
   if addresses.size > max_addresses { fail :too_many_addresses }
   if @by_peer.size >= max_displays and not @by_peer.has(peer) { fail :too_many_displays }
-  @by_peer[peer] = Display { addresses }
+  @by_peer[peer] = Display { addresses, expires: now + lease }
+}
+
+pub fn Displays.unregister(edit self, peer: net.Peer) { @by_peer.swap_remove(peer) }
+
+// Removes the displays whose leases have run out, and returns them.
+pub fn Displays.remove_expired(edit self, now: MonotonicTime) -> List<net.Peer> {
+  expired =
+    @by_peer.filter_map((peer, display) => if display.expires <= now { some(peer) } else { none })
+  @by_peer.retain((_, display) => now < display.expires)
+  expired
 }
 
 pub fn Display.wants(self, message: Message) -> Bool {

@@ -52,6 +52,27 @@ test "a display registers, or is told why it can't" {
   })
 }
 
+test "a display gets no more cues once it has unregistered, or been silent for a minute" {
+  with_server(() => {
+    for stand in ["violin", "horn", "harp"] { register(stand, ["/page"]) }
+    expect send("harp", message("/dispatcher/unregister"))
+      == message("/dispatcher/done", ["unregister"])
+    move_clock(2h)  // Setting the date doesn't end a lease.
+    wait(50s)
+    cue(page(1))
+    expect receive("harp").is_empty()
+    for stand in ["violin", "horn"] { expect receive(stand) == bundle(1, [page(1)]) }
+
+    since = checkpoint()
+    register("violin", ["/page"])
+    wait(10s)
+    cue(page(2))
+    expect receive("violin") == bundle(1, [page(2)])
+    expect receive("horn").is_empty()
+    expect since.was_logged("didn't register again in time")
+  })
+}
+
 test "a malformed datagram or an unknown request is logged, and gets no reply" {
   with_server(() => {
     since = checkpoint()

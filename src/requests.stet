@@ -12,14 +12,23 @@ pub fn is_request(address: Str) -> Bool { address.starts_with(prefix) }
 
 // Carries out a request, and returns the reply. An unknown one fails and gets no reply, since two
 // servers that answered each other's replies would never stop.
-pub fn answer(edit displays: Displays, peer: net.Peer, request: Message) -> List<u8> {
-  if request.address.text != "{prefix}register" { fail UnknownRequest {} }
-  displays.register(peer, addresses_in(request)) catch Refusal(refusal) {
-    Log.line("refused to register {name_of(peer)}: {refusal.reason}")
-    return message.write("{prefix}refused", refusal.name)
+pub fn answer(
+  edit displays: Displays,
+  peer: net.Peer,
+  request: Message,
+  now: MonotonicTime,
+) -> List<u8> {
+  verb = request.address.text.strip_prefix(prefix) else fail UnknownRequest {}
+  match verb {
+    "register" => displays.register(peer, addresses_in(request), now) catch Refusal(refusal) {
+      Log.line("refused to register {name_of(peer)}: {refusal.reason}")
+      return message.write("{prefix}refused", refusal.name)
+    }
+    "unregister" => displays.unregister(peer)
+    else => fail UnknownRequest {}
   }
 
-  message.write("{prefix}done", "register")
+  message.write("{prefix}done", verb)
 }
 
 fn addresses_in(request: Message) -> List<Address> {

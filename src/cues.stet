@@ -6,7 +6,7 @@ import ./osc/time_tag { TimeTag, immediately }
 // The messages of one packet that take effect at the same time, in the packet's order.
 pub data Cue { time: TimeTag, messages: List<Message> }
 
-pub fn Cue.size(self) -> Int { packet.bundle_size(@messages) }
+pub fn Cue.size(self) -> i128 { packet.bundle_size(@messages) }
 
 pub data RunsBackward { enclosing: TimeTag, nested: TimeTag }
 

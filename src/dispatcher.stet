@@ -3,7 +3,7 @@ import net
 import tasks
 import ./cues { Cue, RunsBackward }
 import ./displays { Displays }
-import ./osc/message { Malformed }
+import ./osc/message { Malformed, Message }
 import ./osc/packet { Packet }
 import ./requests { UnknownRequest, name_of }
 import ./schedule { Full, Schedule }
@@ -23,6 +23,13 @@ type Dispatcher { socket: net.SocketId, displays: Displays, schedule: Schedule }
 
 // Returns true once it's canceled, or false if the socket fails.
 pub fn serve(socket: net.Socket) -> Bool {
+  // No cue goes out before its time, and nothing else goes out but the replies to requests.
+  claim before Dispatcher.send_cue(_, cue) {
+    last Clock.now() returned now and cue.time.has_come(now)
+  }
+
+  claim never uses Udp.reply except [Dispatcher.send_cue, Dispatcher.answer]
+
   var dispatcher = Dispatcher {
     socket: socket.id(),
     displays: displays.new(),
@@ -80,13 +87,23 @@ fn Dispatcher.receive(edit self, sender: net.Peer, datagram: [u8], now: Moment) 
 
 // Every check comes before the first send, so that no stand acts on part of a refused packet.
 fn Dispatcher.accept(edit self, sender: net.Peer, packet: Packet, now: Moment) {
+  claim if cues.runs_backward(packet) { fails }
+  claim if fails {
+    Udp.reply never called and identical(@schedule, old @schedule)
+  }
+
   if packet is :message(request) and requests.is_request(request.address.text) {
-    return @send(sender, requests.answer(edit @displays, sender, request, Clock.monotonic()))
+    return @answer(sender, request)
   }
 
   new_cues = cues.split(packet)
   for cue in new_cues { check_sendable(cue) }
   @send_cues(@schedule.admit(new_cues, now))
+}
+
+fn Dispatcher.answer(edit self, sender: net.Peer, request: Message) {
+  reply = requests.answer(edit @displays, sender, request, Clock.monotonic())
+  @send(sender, reply)
 }
 
 fn check_sendable(cue: Cue) fails Unsendable {

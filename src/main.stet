@@ -2,6 +2,8 @@
 //
 // Relays Open Sound Control cues from a conductor's console to the displays on music stands.
 
+must only panic explicitly
+
 import cli
 import io
 import net

@@ -6,7 +6,7 @@ pub data Limits { cues: Size = 10_000, bytes: Size = 16 << 20 }
 pub data Full {}
 
 // Cues with the same time stay in the order that they arrived.
-pub type Schedule { limits: Limits, pub readonly waiting: List<Cue> = [], bytes: Int = 0 }
+pub type Schedule { limits: Limits, pub readonly waiting: List<Cue> = [], bytes: Size = 0 }
   claim every i in 0..@waiting.size, j in 0..i { @waiting[j].time <= @waiting[i].time }
   claim @bytes == @waiting.sum(cue => cue.size())
   claim @waiting.size <= @limits.cues and @bytes <= @limits.bytes
@@ -25,7 +25,7 @@ pub fn Schedule.admit(edit self, cues: [Cue], now: Moment) -> List<Cue> fails Fu
   }
 
   later = cues.filter(cue => not cue.time.is_due(now))
-  bytes = @bytes + later.sum(cue => cue.size())
+  bytes = i128(@bytes) + later.sum(cue => cue.size())
   if @waiting.size + later.size > @limits.cues or bytes > @limits.bytes { fail Full {} }
   for done, cue in later {
     invariant is_permutation(@waiting, old @waiting + later[..done])
@@ -33,7 +33,7 @@ pub fn Schedule.admit(edit self, cues: [Cue], now: Moment) -> List<Cue> fails Fu
     @waiting.insert(@waiting.partition_point(other => other.time <= cue.time), cue)
   }
 
-  @bytes = bytes
+  @bytes = Size(bytes)
   cues.filter(cue => cue.time.is_due(now))
 }
 
@@ -47,7 +47,7 @@ pub fn Schedule.take_due(edit self, now: Moment) -> List<Cue> {
   if count == 0 { return [] }
   later = @waiting.split_off(count)
   due = replace(edit @waiting, later)
-  @bytes -= due.sum(cue => cue.size())
+  @bytes = Size(@bytes - due.sum(cue => cue.size()))
   due
 }
 

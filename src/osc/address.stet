@@ -6,7 +6,7 @@ pub const max_size = 120
 pub const name_characters = ascii_set_where(c => c is '!'..='~' and not "#*,/?[]\{}".has(c))
 
 // A set of offsets into an address, with a bit for each. That's why addresses have a limit.
-pub type Offsets = i128
+pub type Offsets = i128 where 0 <= it < 1 << max_size
 
 // `below[c]` has the offsets of the characters that are less than c.
 pub type Address { pub readonly text: Text, below: [Offsets; 257] } where text.size <= max_size

@@ -3,6 +3,8 @@
 import cursor { Cursor }
 import ./pattern { Pattern }
 
+pub const max_size = 65_535  // No datagram is larger.
+
 pub table Malformed | reason: LogLine {
   truncated         | "it ends in the middle of a field"
   bad_padding       | "a string or a blob isn't padded with zeros"
@@ -11,12 +13,15 @@ pub table Malformed | reason: LogLine {
   unknown_type      | "a message has an argument of an unknown type"
   unbalanced_array  | "the brackets in a message's type tags don't balance"
   extra_bytes       | "a message goes on after its last argument"
+  too_large         | "a message is larger than a datagram"
   too_deep          | "its bundles are nested too deeply"
 }
 
 pub type Message { pub readonly address: Pattern, pub readonly bytes: List<u8> }
+  where bytes.size <= max_size
 
 pub fn read(bytes: [u8]) -> Message fails Malformed {
+  if bytes.size > max_size { fail :too_large }
   var input = cursor.new(bytes)
   address = pattern.read(read_string(edit input)) else fail :bad_address
   skip_arguments(edit input, read_type_tags(edit input))

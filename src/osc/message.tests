@@ -29,6 +29,7 @@ test "a message with no arguments may leave out its type tags" {
 
 test "a malformed message is refused with its reason" {
   expect read("") fails :truncated
+  expect read(write("/a", "x".repeat(max_size))) fails :too_large
   expect read("go\0\0,\0\0\0") fails :bad_address
   expect read("/a\0x,\0\0\0") fails :bad_padding
   expect read("/a\0\0,b\0\0\0\0\0\0xxxx") fails :extra_bytes

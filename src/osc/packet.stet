@@ -24,8 +24,10 @@ fn read_nested(bytes: [u8]) -> Packet {
 }
 
 // Returns how many bytes a bundle of these messages takes.
-pub fn bundle_size(messages: [Message]) -> Int {
-  header_size + messages.sum(each => 4 + each.bytes.size)
+pub fn bundle_size(messages: [Message]) -> i128 {
+  claim 0 <= result <= header_size + messages.size * (4 + message.max_size)
+
+  header_size + messages.sum(each => 4 + i128(each.bytes.size))
 }
 
 // Writes a bundle of the messages that `is_wanted` accepts, or returns none if there are none.

@@ -4,6 +4,9 @@
 // so far could have reached. It never backtracks, so no pattern can hold up the cues behind it.
 import ./address { Address, Offsets, name_characters }
 
+// Like Offsets, but the end of the address counts too.
+type Reached = i128 where 0 <= it < 2 << address.max_size
+
 pub type Pattern { pub readonly text: Text, has_wildcards: Bool }
 
 // Returns none unless `bytes` is a pattern.
@@ -15,7 +18,7 @@ pub fn read(bytes: [u8]) -> Pattern? {
 
 pub fn Pattern.matches(self, address: Address) -> Bool {
   if not @has_wildcards { return @text == address.text }
-  var reached = Offsets(1)
+  var reached = Reached(1)
   for piece in pieces(@text) {
     reached = advance(reached, piece, address)
     if reached == 0 { return false }
@@ -26,33 +29,40 @@ pub fn Pattern.matches(self, address: Address) -> Bool {
 
 // Returns the offsets at which `piece` can end, if it begins at one of `from`. No wildcard matches
 // a slash.
-fn advance(from: Offsets, piece: Piece, address: Address) -> Offsets {
+fn advance(from: Reached, piece: Piece, address: Address) -> Reached {
   in_names = address.offsets_in_names()
   match piece {
     :character(c) => step(from, address.offsets_of(c))
     :any_character => step(from, in_names)
     :one_of(list) => step(from, in_names & offsets_listed(list, address))
     :none_of(list) => step(from, in_names & ~offsets_listed(list, address))
-    // The sum carries each offset along to the end of its name, and flips the bits that it passes.
-    :any_run => from | (((from & in_names) + in_names) ^ in_names)
-    :any_word(words) => {
-      var reached = Offsets(0), in_word = from
-      for c in words {
-        if c == ',' {
-          reached |= in_word
-          in_word = from
-        } else {
-          in_word = step(in_word, address.offsets_of(c))
-        }
-      }
-
-      reached | in_word
-    }
+    :any_run => run_on(from, in_names)
+    :any_word(words) => step_over_any_word(from, words, address)
     :invalid => 0
   }
 }
 
-fn step(from: Offsets, allowed: Offsets) -> Offsets { (from & allowed) << 1 }
+fn step(from: Reached, allowed: Offsets) -> Reached { (from & allowed) << 1 }
+
+// Takes any number of steps. The sum carries each offset along to the end of its run of allowed
+// characters, and flips the bits that it passes.
+fn run_on(from: Reached, allowed: Offsets) -> Reached {
+  from | (((from & allowed) + allowed) ^ allowed)
+}
+
+fn step_over_any_word(from: Reached, words: [u8], address: Address) -> Reached {
+  var reached = Reached(0), in_word = from
+  for c in words {
+    if c == ',' {
+      reached |= in_word
+      in_word = from
+    } else {
+      in_word = step(in_word, address.offsets_of(c))
+    }
+  }
+
+  reached | in_word
+}
 
 // A minus sign makes a range only if it has a character on each side.
 fn offsets_listed(list: [u8], address: Address) -> Offsets {

@@ -1,0 +1,159 @@
+#!/usr/bin/env python3
+"""Runs the built server on real sockets and a real clock, at each of its limits."""
+import contextlib
+import os
+import random
+import socket
+import struct
+import subprocess
+import time
+
+SERVER = ("127.0.0.1", int(os.environ["PORT"]))
+IMMEDIATELY = 1
+EPOCH_NS = 2_208_988_800 * 10**9
+
+
+def padded(text):
+    return text.encode() + b"\0" * (4 - len(text) % 4)
+
+
+def message(address, *strings):
+    return b"".join(map(padded, [address, "," + "s" * len(strings), *strings]))
+
+
+def bundle(tag, elements):
+    return b"#bundle\0" + struct.pack(">Q", tag) + b"".join(
+        struct.pack(">I", len(element)) + element for element in elements)
+
+
+def tag_in(seconds):
+    return ((time.time_ns() + EPOCH_NS + int(seconds * 1e9)) << 32) // 10**9
+
+
+def client():
+    sock = socket.socket(socket.AF_INET, socket.SOCK_DGRAM)
+    sock.settimeout(30)
+    sock.connect(SERVER)
+    return sock
+
+
+def ask(sock, verb, *strings):
+    sock.send(message("/dispatcher/" + verb, *strings))
+    return sock.recv(65536)
+
+
+def display(*addresses):
+    sock = client()
+    assert ask(sock, "register", *addresses) == message("/dispatcher/done", "register")
+    return sock
+
+
+def send(console, packet):
+    """Returns once the server has handled the packet, so that its buffer never overflows."""
+    console.send(packet)
+    assert ask(console, "unregister") == message("/dispatcher/done", "unregister")
+
+
+def logged(text):
+    with open("server.log") as log:
+        return log.read().count(text)
+
+
+@contextlib.contextmanager
+def server():
+    with open("server.log", "w") as log:
+        command = [os.environ["PROGRAM"], "--listen", "%s:%d" % SERVER]
+        process = subprocess.Popen(command, stdout=subprocess.PIPE, stderr=log)
+    try:
+        assert process.stdout.readline().startswith(b"listening on")
+        yield client()
+        process.terminate()
+        assert process.wait(10) == 0
+    finally:
+        process.kill()
+
+
+def cues_are_on_time():
+    with server() as console:
+        stand = display("/page")
+        tags = [tag_in(1 + i * 0.0103) for i in range(100)]
+        for tag in reversed(tags):
+            send(console, bundle(tag, [message("/page")]))
+        delays = []
+        for tag in tags:
+            assert stand.recv(65536) == bundle(tag, [message("/page")])
+            delays.append((tag_in(0) - tag) / 2**32 * 1000)
+    delays.sort()
+    print("ms late: least %.2f, median %.2f, most %.2f" % (delays[0], delays[50], delays[-1]))
+    assert delays[0] >= 0 and delays[50] < 50
+
+
+def every_display_gets_the_largest_packets():
+    with server() as console:
+        stands = [
+            display("/page", *[("/%d-%d" % (n, i)).ljust(120, "a") for i in range(15)])
+            for n in range(256)
+        ]
+        refusal = message("/dispatcher/refused", "too_many_displays")
+        assert ask(client(), "register", "/page") == refusal
+
+        longest = message("/page", "x" * 65471)
+        for name, messages, wanted in [
+            ("the longest message", [longest], [longest]),
+            ("the most messages", [message("/page")] * 4093, [message("/page")] * 4093),
+            ("the most patterns", [message("/*b")] * 5456 + [message("/*e")], [message("/*e")]),
+            ("the longest pattern", [message("/" + "*" * 65400 + "b"), message("/page")],
+             [message("/page")]),
+        ]:
+            start = time.monotonic()
+            send(console, bundle(IMMEDIATELY, messages))
+            print("%s, to 256 displays: %.3f s" % (name, time.monotonic() - start))
+            for stand in stands:
+                assert stand.recv(65536) == bundle(IMMEDIATELY, wanted)
+
+        send(console, message("/page", "x" * 65472))
+    assert logged("wouldn't fit in a datagram") == 1
+
+
+def a_full_schedule_refuses_only_what_would_wait():
+    page = message("/page")
+    most_cues = [[bundle(tag_in(3600 - n - i / 1000), [page]) for i in range(1000)]
+                 for n in range(10)]
+    most_bytes = [[message("/a")] * 5457] * 256 + [[message("/a")] * 766]
+    for packets, count in [(most_cues, 10_000), (most_bytes, 257)]:
+        with server() as console:
+            stand = display("/page")
+            for elements in packets:
+                send(console, bundle(tag_in(1800), elements))
+            send(console, bundle(IMMEDIATELY, [message("/page", "no"), bundle(tag_in(60), [page])]))
+            send(console, page)
+            assert stand.recv(65536) == bundle(IMMEDIATELY, [page])
+        assert logged("too many cues are waiting") == 1
+        assert logged("cues still waiting: %d\n" % count) == 1
+
+
+def damaged_packets_do_no_harm():
+    rng = random.Random(1)
+    sample = bundle(5, [message("/{a,b}[c-e]*", "x"), bundle(6, [message("/page", "1", "2")])])
+    deepest = message("/a")
+    while len(deepest) + 20 <= 65507:
+        deepest = bundle(IMMEDIATELY, [deepest])
+    with server() as console:
+        stand = display("/ac", "/last")
+        send(console, b"")
+        send(console, deepest)
+        for _ in range(5000):
+            damaged = bytearray(sample)
+            for _ in range(rng.randint(1, 3)):
+                damaged[rng.randrange(len(damaged))] = rng.choice(b"\0\xff\x04/*[]{},bs#")
+            send(console, damaged)
+        stand = display("/last")
+        send(console, message("/last"))
+        assert stand.recv(65536) == bundle(IMMEDIATELY, [message("/last")])
+    assert logged("nested too deeply") == 1
+
+
+cues_are_on_time()
+every_display_gets_the_largest_packets()
+a_full_schedule_refuses_only_what_would_wait()
+damaged_packets_do_no_harm()

@@ -21,3 +21,18 @@
 4. The messages of one bundle reach my stand together, unchanged and in their original order.
 5. My stand gets the messages for the addresses that it registered, and no others.
 6. Nothing that arrives on the port stops the server, or makes it grow without limit.
+
+## Other rules
+- A cue goes to the displays that are registered when it's due. If none wants any of it, that's
+  logged, and it isn't kept for a display that registers later.
+- Cues with the same time go out in the order that they arrived, each packet's as its own bundle.
+- A new cue that's due already goes out after any waiting cues that are due.
+- A waiting cue follows the server's wall clock, and notices within 100 ms if that's set. A
+  registration's 60 seconds don't depend on it.
+- A cue may be timed any distance ahead, and can't be withdrawn except by a restart.
+- The console gets no reply, even when its packet is refused.
+- One malformed message refuses its whole packet. A message with no arguments needs no type tags.
+- Addresses that begin with `/dispatcher/` are the server's. No display can register one, a bundle
+  that holds one is refused, and an unknown one is logged and gets no reply.
+- A refused registration leaves the display's earlier one as it was, and doesn't renew it.
+- In a pattern, a range may be written either way round, so `[z-a]` is `[a-z]`.

@@ -1,7 +1,7 @@
 // The address of a message, which may have OSC 1.0's wildcards: ? * [a-z] [!a-z] {this,that}.
 //
 // Matching follows every possibility at once, as the set of offsets in the address that the pattern
-// so far could have reached. It never backtracks, so no pattern can hold up the cues behind it.
+// so far could have reached. It never backtracks, so its time is linear in the pattern's size.
 import ./address { Address, Offsets, name_characters }
 
 // Like Offsets, but the end of the address counts too.

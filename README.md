@@ -86,7 +86,9 @@ Proved:
 - The schedule loses and repeats no cue, hands over all that are due whenever it's asked, and only
   refuses cues that would take it past its limits.
 - The waiting cues, the displays and their addresses stay within their limits, though measuring a
-  cue's bytes is only tested. No index or arithmetic in the server's own code can fail.
+  cue's bytes is only tested.
+- No index or arithmetic in the server's own code can fail, apart from the sum that adds to the
+  schedule's bytes. That and the stack's depth are checked at run time.
 
 Only tested: parsing, pattern matching, registering and leases, the log, the order of cues that have
 the same time, and that the loop wakes on time and sends each bundle to its display. The tests run

@@ -17,6 +17,16 @@ fn send(client: Str, datagram: [u8], limit: Duration = 10ms) -> List<u8> {
 
 fn receive(stand: Str, limit: Duration = 10ms) -> List<u8> { send(stand, [], limit) }
 
+// Returns all that has reached a stand and hasn't been read yet.
+fn receive_all(stand: Str) -> List<List<u8>> {
+  var datagrams = List<List<u8>>()
+  loop {
+    datagram = receive(stand)
+    if datagram.is_empty() { return datagrams }
+    datagrams.push(datagram)
+  }
+}
+
 // Expects silence until just before `moment`, and returns what arrives just after it. Reading the
 // clock after a receive would be less exact, since a scene pauses once a datagram has arrived.
 fn receive_at(stand: Str, moment: Moment) -> List<u8> {
@@ -116,6 +126,54 @@ test "a waiting cue follows the clock when it's set back or forward" {
     expect receive("violin", 5s).is_empty()
     move_clock(1h)
     expect receive("violin", 110ms) == packet
+  })
+}
+
+test "all of a large backlog reaches every stand, once and in order" {
+  with_server(() => {
+    for stand in ["violin", "horn"] { register(stand, ["/page"]) }
+    time = tag_in(1h)
+    backlog = List.filled_by(200, i => bundle(time, [page(i)]))
+    for packet in backlog { cue(packet) }
+    move_clock(1h)
+    wait(110ms)
+    for stand in ["violin", "horn"] { expect receive_all(stand) == backlog }
+  })
+}
+
+test "all of a packet's overdue cues go out, the earliest first" {
+  with_server(() => {
+    register("violin", ["/page"])
+    overdue = List.filled_by(200, i => bundle(u64(2 + i), [page(i)]))
+    cue(bundle(1, overdue.reversed()))
+    expect receive_all("violin") == overdue
+  })
+}
+
+test "a new cue doesn't overtake a waiting one that's due" {
+  with_server(() => {
+    register("violin", ["/page"])
+    time = tag_in(1h)
+    (waiting, new) = (bundle(time, [page(1)]), bundle(each(1, time), [page(2)]))
+    cue(waiting)
+    move_clock(1h)  // The new cue's arrival is the server's first chance to notice this.
+    cue(new)
+    expect receive_all("violin") == [waiting, new]
+  })
+}
+
+test "a waiting cue doesn't go to a display whose minute ran out while the port was quiet" {
+  with_server(() => {
+    start = now()
+    register("horn", ["/page"])
+    wait(1s)
+    register("violin", ["/page"])
+    (last, too_late) = (start + 59_990ms, start + 60_010ms)
+    packets = [last, too_late].map(moment => bundle(wire.tag_at(moment), [page(1)]))
+    for packet in packets { cue(packet) }
+    wait(70s)
+    expect receive_all("horn") == packets[..1]
+    expect receive_all("violin") == packets
   })
 }
 

@@ -30,6 +30,8 @@
 - A waiting cue follows the server's wall clock, and notices within 100 ms if that's set. A
   registration's 60 seconds don't depend on it.
 - A cue may be timed any distance ahead, and can't be withdrawn except by a restart.
+- Datagrams that the system drops because the server can't keep up are counted in the log, once a
+  second and at shutdown. Which ones they were isn't known.
 - The console gets no reply, even when its packet is refused.
 - One malformed message refuses its whole packet. A message with no arguments needs no type tags.
 - Addresses that begin with `/dispatcher/` are the server's. No display can register one, a bundle

@@ -10,6 +10,7 @@ import net
 import serving
 import tasks
 import ./dispatcher
+import ./receive_buffer
 
 data Options is cli.Cli {
   listen: net.Address,  // where the console and the displays send their packets
@@ -22,7 +23,10 @@ fn main() -> u8 {
   socket = net.listen_udp(listen.host, listen.port)
   port = LocalPort.of_socket(socket) else return io.report(1, "dispatcher: the socket failed")
   Console.line("listening on {listen.line_with_port(port)}")
-  was_told_to_stop =
-    tasks.cancel_when(() => dispatcher.serve(socket), () => { _ = Signal.wait_for_term() })
+  was_told_to_stop = tasks.cancel_when(() => serve(socket), () => { _ = Signal.wait_for_term() })
   if was_told_to_stop { 0 } else { io.report(1, "dispatcher: the socket failed") }
+}
+
+fn serve(socket: net.Socket) -> Bool {
+  tasks.cancel_when(() => dispatcher.serve(socket), () => receive_buffer.report_losses(socket))
 }

@@ -3,6 +3,8 @@
 import contextlib
 import os
 import random
+import re
+import signal
 import socket
 import struct
 import subprocess
@@ -60,17 +62,37 @@ def logged(text):
 
 
 @contextlib.contextmanager
-def server():
+def running_server():
     with open("server.log", "w") as log:
         command = [os.environ["PROGRAM"], "--listen", "%s:%d" % SERVER]
         process = subprocess.Popen(command, stdout=subprocess.PIPE, stderr=log)
     try:
         assert process.stdout.readline().startswith(b"listening on")
-        yield client()
+        yield process
         process.terminate()
         assert process.wait(10) == 0
     finally:
         process.kill()
+
+
+@contextlib.contextmanager
+def server():
+    with running_server():
+        yield client()
+
+
+@contextlib.contextmanager
+def paused(process):
+    """The server reads nothing meanwhile, as if the console were infinitely fast."""
+    process.send_signal(signal.SIGSTOP)
+    os.waitpid(process.pid, os.WUNTRACED)
+    yield
+    process.send_signal(signal.SIGCONT)
+
+
+def lost():
+    with open("server.log") as log:
+        return sum(map(int, re.findall(r"lost (\d+) datagrams", log.read())))
 
 
 def cues_are_on_time():
@@ -132,6 +154,22 @@ def a_full_schedule_refuses_only_what_would_wait():
         assert logged("cues still waiting: %d\n" % count) == 1
 
 
+def the_log_counts_what_a_burst_loses():
+    # Each cue that's read is logged, since no display wants it.
+    sent = 30_000
+    with running_server() as process:
+        console = client()
+        with paused(process):
+            for _ in range(sent):
+                console.send(message("/page"))
+        deadline = time.monotonic() + 30
+        while logged("begins with /page") + lost() < sent:
+            assert time.monotonic() < deadline
+            time.sleep(0.05)
+    print("a burst of %d: %d lost" % (sent, lost()))
+    assert lost() > 0 and logged("begins with /page") + lost() == sent
+
+
 def damaged_packets_do_no_harm():
     rng = random.Random(1)
     sample = bundle(5, [message("/{a,b}[c-e]*", "x"), bundle(6, [message("/page", "1", "2")])])
@@ -156,4 +194,5 @@ def damaged_packets_do_no_harm():
 cues_are_on_time()
 every_display_gets_the_largest_packets()
 a_full_schedule_refuses_only_what_would_wait()
+the_log_counts_what_a_burst_loses()
 damaged_packets_do_no_harm()

@@ -56,7 +56,24 @@ of its addresses. A message that was sent outside a bundle is immediate.
 A packet whose cues can't all wait is refused whole. Cues that are due already need no room.
 
 On loopback, cues arrived 0.2 to 1.3 ms after their time. With every limit on displays reached, the
-slowest packet that we could devise took 0.4 s. A schedule full of the smallest messages took 135 MB.
+slowest packet that we could devise took 0.4 to 0.7 s, and cues that fall due meanwhile wait for it.
+A schedule full of the smallest messages took 135 MB.
+
+## How fast a console may send
+
+**Keep to 500 small cues a second, and to 200 that are due at the same moment for one stand.** UDP
+can't slow a sender down, so whatever doesn't fit in a receiver's buffer is lost. These figures are
+from Linux on loopback, and a real network may carry less.
+
+- **Steadily,** the server sent about 400,000 small bundles a second to many stands. That's 1,500 cues
+  a second if all 256 stands want each one, and it relayed over 100,000 to a single stand.
+- **In a burst,** the server's buffer holds about 10,000 small packets, or 120 of the largest, even
+  if it reads none meanwhile. That needs `net.core.rmem_max` to be 4194304 or more, and the server
+  says so as it starts if it isn't. At the common setting of 212992, expect room for about 500.
+  Anything more is lost, and the log says how many: `lost 64 datagrams that came faster than …`.
+- **A stand has a buffer too,** which by default holds 256 small bundles. Cues that are due together
+  are sent with no pause, so a stand that expects more should raise its `SO_RCVBUF`. The server can't
+  see what a stand drops, so that isn't logged.
 
 ## How much of OSC 1.0
 

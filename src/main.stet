@@ -21,6 +21,7 @@ fn main() -> u8 {
   Options { listen } = cli.read<Options>("dispatcher") catch e { return cli.report(e) }
   _serving = serving.begin()
   socket = net.listen_udp(listen.host, listen.port)
+  receive_buffer.enlarge(socket)
   port = LocalPort.of_socket(socket) else return io.report(1, "dispatcher: the socket failed")
   Console.line("listening on {listen.line_with_port(port)}")
   was_told_to_stop = tasks.cancel_when(() => serve(socket), () => { _ = Signal.wait_for_term() })

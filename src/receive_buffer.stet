@@ -4,7 +4,21 @@ import net
 import sockets
 import tasks
 
+// Linux doubles this, and charges about 830 bytes for a small datagram. So there's room for as many
+// small cues as the schedule can hold.
+const wanted_bytes = 4 << 20
+
 const report_interval = 1s
+
+// Asks for a buffer that holds a large burst, and logs it if the system allows less.
+pub fn enlarge(socket: net.Socket) {
+  _ = Datagrams.set_option(socket, :receive_buffer, :number(wanted_bytes))
+  if Datagrams.get_option(socket, :receive_buffer) is :ok(:number(bytes)) and bytes < wanted_bytes {
+    Log.line(
+      "the receive buffer is only {bytes} bytes; for large bursts, raise net.core.rmem_max to {wanted_bytes}"
+    )
+  }
+}
 
 // Logs how many datagrams were lost, at most once a second and once more at the end, and only
 // returns once it's canceled. It has a task of its own, so that it costs the loop nothing and still

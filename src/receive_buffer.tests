@@ -29,3 +29,13 @@ test "if the system keeps no count, that's logged once, and the server isn't sto
   expect tasks.cancel_when(() => tasks.sleep(5s), () => report_losses(socket)) is :woke
   expect Log.lines.size == 1
 }
+
+test "a buffer that's smaller than was asked for is logged" {
+  socket = net.listen_udp("127.0.0.1", 9000)
+  enlarge(socket)
+  expect Log.lines.is_empty()
+
+  Datagrams.get_option.answer_next(:ok(:number(212_992)))
+  enlarge(socket)
+  expect Log.lines.size == 1 and Log.lines[0].contains("only 212992 bytes")
+}

@@ -154,6 +154,26 @@ def a_full_schedule_refuses_only_what_would_wait():
         assert logged("cues still waiting: %d\n" % count) == 1
 
 
+def a_burst_that_fits_the_buffer_all_arrives():
+    # The stand asks for the same buffer as the server. Linux reports twice what it allows, so this
+    # is 8,192 cues if net.core.rmem_max is 4 MiB, and 416 if it's 212,992.
+    stand = client()
+    stand.setsockopt(socket.SOL_SOCKET, socket.SO_RCVBUF, 4 << 20)
+    count = stand.getsockopt(socket.SOL_SOCKET, socket.SO_RCVBUF) // 1024
+    for delay in [-1, 1]:
+        with running_server() as process:
+            assert ask(stand, "register", "/page") == message("/dispatcher/done", "register")
+            tag = tag_in(delay)
+            burst = [bundle(tag, [message("/page", str(i))]) for i in range(count)]
+            console = client()
+            with paused(process):
+                for packet in burst:
+                    console.send(packet)
+            assert [stand.recv(65536) for _ in burst] == burst
+        assert lost() == 0
+    print("a burst of %d: none lost" % count)
+
+
 def the_log_counts_what_a_burst_loses():
     # Each cue that's read is logged, since no display wants it.
     sent = 30_000
@@ -194,5 +214,6 @@ def damaged_packets_do_no_harm():
 cues_are_on_time()
 every_display_gets_the_largest_packets()
 a_full_schedule_refuses_only_what_would_wait()
+a_burst_that_fits_the_buffer_all_arrives()
 the_log_counts_what_a_burst_loses()
 damaged_packets_do_no_harm()

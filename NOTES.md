@@ -32,6 +32,8 @@
 - A cue may be timed any distance ahead, and can't be withdrawn except by a restart.
 - Datagrams that the system drops because the server can't keep up are counted in the log, once a
   second and at shutdown. Which ones they were isn't known.
+- A shutdown may cut a backlog short, between two cues. The log says how many due cues weren't sent,
+  as well as how many were still waiting.
 - The console gets no reply, even when its packet is refused.
 - One malformed message refuses its whole packet. A message with no arguments needs no type tags.
 - Addresses that begin with `/dispatcher/` are the server's. No display can register one, a bundle

@@ -112,9 +112,12 @@ fn check_sendable(cue: Cue) fails Unsendable {
 }
 
 fn Dispatcher.send_cues(self, due: [Cue]) {
-  for cue in due {
+  for sent, cue in due {
     // This lets a shutdown in during a long backlog.
-    if not tasks.yield_now() { return }
+    if not tasks.yield_now() {
+      return Log.line("stopping; cues that were due but weren't sent: {due.size - sent}")
+    }
+
     @send_cue(cue)
   }
 }

@@ -60,3 +60,16 @@ test "traffic that never pauses doesn't hold up a waiting cue" {
     expect receive_all(stand) == [packet] + List.filled(50, registered())
   })
 }
+
+test "a shutdown that cuts a backlog short logs how much of it wasn't sent" {
+  socket = net.listen_udp("127.0.0.1", 9000)
+  dispatcher = Dispatcher {
+    socket: socket.id(),
+    displays: displays.new(),
+    schedule: schedule.new(),
+  }
+
+  backlog = List.filled(3, cues.split(packet.read(wire.message("/page")))[0])
+  tasks.cancel_when(() => dispatcher.send_cues(backlog), () => {})
+  expect Log.lines == ["stopping; cues that were due but weren't sent: 3"]
+}

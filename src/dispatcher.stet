@@ -37,7 +37,7 @@ pub fn serve(socket: net.Socket) -> Bool {
   }
 
   var datagram = List<u8>()
-  while tasks.yield_now() {
+  while not is_stopping() {
     datagram.clear()
     timeout = time_to_wait(dispatcher.schedule, Clock.now())
     received = tasks.limit_waits(timeout, () => Udp.receive(socket, edit datagram, receive_limit))
@@ -57,6 +57,9 @@ pub fn serve(socket: net.Socket) -> Bool {
   Log.line("stopping; cues still waiting: {dispatcher.schedule.waiting.size}")
   true
 }
+
+// Gives the other tasks a turn, and returns whether one of them has canceled this one.
+fn is_stopping() -> Bool { not tasks.yield_now() }
 
 fn time_to_wait(schedule: Schedule, now: Moment) -> Duration {
   next = schedule.next_moment() else return forever
@@ -112,9 +115,13 @@ fn check_sendable(cue: Cue) fails Unsendable {
 }
 
 fn Dispatcher.send_cues(self, due: [Cue]) {
+  // Every cue is sent, once and in order, unless the server is stopping.
+  claim before Dispatcher.send_cue(_, cue) { due.get(Dispatcher.send_cue.calls.size) == cue }
+  claim Dispatcher.send_cue.calls.size == due.size or is_stopping returned true
+
   for sent, cue in due {
     // This lets a shutdown in during a long backlog.
-    if not tasks.yield_now() {
+    if is_stopping() {
       return Log.line("stopping; cues that were due but weren't sent: {due.size - sent}")
     }
 
@@ -123,6 +130,18 @@ fn Dispatcher.send_cues(self, due: [Cue]) {
 }
 
 fn Dispatcher.send_cue(self, cue: Cue) {
+  // A display is only sent its own bundle.
+  claim before Udp.reply(_, peer, bytes) {
+    @displays.by_peer.get(peer) is some(display)
+      and display.bundle_for(cue) is some(bundle)
+      and bytes == bundle
+  }
+
+  // Each one that wants any of the cue is sent one datagram, even if another's couldn't be sent.
+  claim every peer, display in @displays.by_peer {
+    Udp.reply(to: peer).calls.size == if display.wants_any_of(cue) { 1 } else { 0 }
+  }
+
   var is_wanted = false
   for peer, display in @displays.by_peer {
     if display.bundle_for(cue) is some(bundle) {

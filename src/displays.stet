@@ -64,3 +64,7 @@ pub fn Display.bundle_for(self, cue: Cue) -> List<u8>? {
 
   packet.write_bundle(cue.time, cue.messages, message => @wants(message))
 }
+
+pub spec fn Display.wants_any_of(self, cue: Cue) -> Bool {
+  any message in cue.messages { @wants(message) }
+}

@@ -30,6 +30,35 @@ pub fn serve(socket: net.Socket) -> Bool {
 
   claim never uses Udp.reply except [Dispatcher.send_cue, Dispatcher.answer]
 
+  // However a wait ends, the cues that are due go out before a datagram is handled, and before the
+  // next wait.
+  claim before Dispatcher.receive { has_sent_due_cues() }
+  claim before Udp.receive { has_sent_due_cues() }
+  claim before Schedule.take_due(_, now) {
+    last Clock.now() returned now and after Udp.receive returned _ { Clock.now called }
+  }
+
+  // So a new cue can't overtake a waiting one.
+  claim before Dispatcher.receive(dispatcher, _, _, now) {
+    last Clock.now() returned now
+      and every cue in dispatcher.schedule.waiting { not cue.time.has_come(now) }
+  }
+
+  // Each datagram is handled as it arrived, before the next is read.
+  claim before Udp.receive(_, into) {
+    into.is_empty()
+      and after Udp.receive(_, bytes) returned :ok(_, sender) {
+        Dispatcher.receive(_, sender, bytes) called
+      }
+  }
+
+  // No cue goes to a display whose lease had run out when the wait ended.
+  claim before Dispatcher.send_cue(dispatcher, _) {
+    (after Udp.receive returned _ { Clock.monotonic called })
+      and last Clock.monotonic() returned now
+      and every _, display in dispatcher.displays.by_peer { now < display.expires }
+  }
+
   var dispatcher = Dispatcher {
     socket: socket.id(),
     displays: displays.new(),
@@ -58,10 +87,21 @@ pub fn serve(socket: net.Socket) -> Bool {
   true
 }
 
+// Since each wait, the schedule has been asked for its due cues, and its answer has been sent.
+spec fn has_sent_due_cues() -> Bool {
+  (after Udp.receive returned _ { Schedule.take_due called })
+    and after Schedule.take_due returned due { Dispatcher.send_cues(_, due) returned _ }
+}
+
 // Gives the other tasks a turn, and returns whether one of them has canceled this one.
 fn is_stopping() -> Bool { not tasks.yield_now() }
 
 fn time_to_wait(schedule: Schedule, now: Moment) -> Duration {
+  // A wait never runs past a cue's time, or for long enough to miss that the clock was set.
+  claim every cue in schedule.waiting {
+    result <= 100ms and (result == 0s or now + result <= cue.time.moment())
+  }
+
   next = schedule.next_moment() else return forever
   (next - now).clamp(0s, clock_check_interval)
 }

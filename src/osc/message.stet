@@ -21,6 +21,10 @@ pub type Message { pub readonly address: Pattern, pub readonly bytes: List<u8> }
   where bytes.size <= max_size
 
 pub fn read(bytes: [u8]) -> Message fails Malformed {
+  // The message is kept unchanged, and its address is the string that it begins with.
+  claim if succeeds { result.bytes == bytes and bytes.starts_with("/") }
+  claim if succeeds { result.address.text.bytes == bytes[..bytes.find_or_end(0)] }
+
   if bytes.size > max_size { fail :too_large }
   var input = cursor.new(bytes)
   address = pattern.read(read_string(edit input)) else fail :bad_address
@@ -73,6 +77,10 @@ fn read_bytes(edit input: Cursor, size: Int) -> [u8] fails Malformed {
 
 // Reads a 32-bit size, and then that many bytes.
 internal fn read_sized(edit input: Cursor) -> [u8] fails Malformed {
+  claim if succeeds {
+    old input.rest == big_endian_bytes(result.size, 4) + result + input.rest
+  }
+
   size = input.be32() catch _ { fail :truncated }
   read_bytes(edit input, size)
 }

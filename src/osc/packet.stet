@@ -1,5 +1,7 @@
 // An OSC packet is a message or a bundle. A bundle is "#bundle", a time tag, and any number of
 // packets, each with its size before it.
+part proofs/packet
+
 import cursor
 import ./message { Malformed, Message }
 import ./time_tag { TimeTag }
@@ -10,16 +12,35 @@ const header_size = 16
 pub type Packet = message(Message) | bundle(time: TimeTag, elements: List<Packet>)
 
 pub fn read(bytes: [u8]) -> Packet fails Malformed {
+  // The packet has just the tags, the messages and the order of the bytes.
+  claim if succeeds { bytes == packet_bytes(result) and is_well_formed(result) }
+
+  // So it's the very packet that was sent.
+  claim every sent: Packet {
+    if succeeds and is_well_formed(sent) and bytes == packet_bytes(sent) { result == sent }
+  } by {
+    if succeeds and is_well_formed(sent) and bytes == packet_bytes(sent) {
+      has_one_reading(result, sent)
+    }
+  }
+
   read_nested(bytes) catch TooDeep(_) { fail Malformed.too_deep }
 }
 
 fn read_nested(bytes: [u8]) -> Packet {
   max_depth 64
+  claim if succeeds { bytes == packet_bytes(result) and is_well_formed(result) }
 
   if not bytes.starts_with(bundle_mark) { return :message(message.read(bytes)) }
   time = bytes.be64(bundle_mark.size) else fail Malformed.truncated
   var input = cursor.new(bytes[header_size..]), elements = List<Packet>()
-  while not input.is_at_end() { elements.push(read_nested(message.read_sized(edit input))) }
+  while not input.is_at_end() {
+    invariant bytes[header_size..] == elements_bytes(elements) + input.rest
+    invariant are_well_formed(elements)
+
+    elements.push(read_nested(message.read_sized(edit input)))
+  }
+
   :bundle(TimeTag(time), elements)
 }
 
@@ -51,6 +72,40 @@ pub fn write_bundle(
   }
 
   if out.size > header_size { out } else { none }
+}
+
+// ## What the claims mean
+
+// A packet's bytes, as OSC 1.0 gives them.
+pub spec fn packet_bytes(packet: Packet) -> [u8] {
+  match packet {
+    :message(each) => each.bytes
+    :bundle(time, elements) => "#bundle\0".bytes
+      + big_endian_bytes(Int(u64(time)), 8)
+      + elements.flat_map(element => sized(packet_bytes(element)))
+  }
+}
+
+spec fn elements_bytes(elements: [Packet]) -> [u8] {
+  elements.flat_map(element => sized(packet_bytes(element)))
+}
+
+spec fn sized(bytes: [u8]) -> [u8] { big_endian_bytes(bytes.size, 4) + bytes }
+
+spec fn are_well_formed(elements: [Packet]) -> Bool {
+  every element in elements {
+    is_well_formed(element) and packet_bytes(element).size < 1 << 32
+  }
+}
+
+// Each message is valid by itself, and each element's size fits in its four bytes.
+pub spec fn is_well_formed(packet: Packet) -> Bool {
+  match packet {
+    :message(each) => message.read(each.bytes) returns each
+    :bundle(_, elements) => every element in elements {
+      is_well_formed(element) and packet_bytes(element).size < 1 << 32
+    }
+  }
 }
 
 // The bytes of a bundle that holds just these messages, in this order.

@@ -11,6 +11,8 @@ pub type Pattern { pub readonly text: Text, has_wildcards: Bool }
 
 // Returns none unless `bytes` is a pattern.
 pub fn read(bytes: [u8]) -> Pattern? {
+  claim if result is some(pattern) { pattern.text.bytes == bytes and bytes.starts_with("/") }
+
   if not bytes.starts_with("/") or pieces(bytes).any(piece => piece is :invalid) { return none }
   has_wildcards = pieces(bytes).any(piece => piece is not :character(_))
   Pattern { text: try bytes.utf8(), has_wildcards }

@@ -1,0 +1,49 @@
+// The lemmas behind the claims on reading a packet.
+part of packet
+
+// No bytes can be read as two different packets.
+pub proof fn has_one_reading(a: Packet, b: Packet) {
+  require is_well_formed(a), is_well_formed(b), packet_bytes(a) == packet_bytes(b)
+  decreases (packet_bytes(a).size, 0)
+  claim a == b
+
+  prove (a is :message(_)) == (packet_bytes(a)[0] == '/')
+  prove (b is :message(_)) == (packet_bytes(b)[0] == '/')
+
+  if a is :bundle(a_time, a_elements) and b is :bundle(b_time, b_elements) {
+    prove packet_bytes(a)[8..16] == big_endian_bytes(Int(u64(a_time)), 8)
+    prove packet_bytes(b)[8..16] == big_endian_bytes(Int(u64(b_time)), 8)
+    prove a_time == b_time
+    prove packet_bytes(a)[16..] == elements_bytes(a_elements)
+    prove packet_bytes(b)[16..] == elements_bytes(b_elements)
+    elements_have_one_reading(a_elements, b_elements)
+  }
+}
+
+proof fn elements_have_one_reading(a: [Packet], b: [Packet]) {
+  require are_well_formed(a), are_well_formed(b), elements_bytes(a) == elements_bytes(b)
+  decreases (elements_bytes(a).size, 1)
+  claim a == b
+
+  if a.size > 0 { first_element(a) }
+  if b.size > 0 { first_element(b) }
+  if a.size > 0 and b.size > 0 {
+    has_one_reading(a[0], b[0])
+    elements_have_one_reading(a[1..], b[1..])
+    prove a == [a[0]] + a[1..] and b == [b[0]] + b[1..]
+  }
+}
+
+// The first element's size says where it ends, and where the others begin.
+proof fn first_element(elements: [Packet]) {
+  require elements.size > 0, are_well_formed(elements)
+
+  spec bytes = elements_bytes(elements)
+  spec end = 4 + packet_bytes(elements[0]).size
+  claim end <= bytes.size and big_endian(bytes[..4]) == end - 4
+  claim bytes[4..end] == packet_bytes(elements[0]) and bytes[end..] == elements_bytes(elements[1..])
+
+  prove elements == [elements[0]] + elements[1..]
+  prove bytes == sized(packet_bytes(elements[0])) + elements_bytes(elements[1..])
+  prove bytes[..4] == big_endian_bytes(end - 4, 4)
+}

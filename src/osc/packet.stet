@@ -13,15 +13,18 @@ pub type Packet = message(Message) | bundle(time: TimeTag, elements: List<Packet
 
 pub fn read(bytes: [u8]) -> Packet fails Malformed {
   // The packet has just the tags, the messages and the order of the bytes.
-  claim if succeeds { bytes == packet_bytes(result) and is_well_formed(result) }
+  claim if succeeds { encodes(bytes, result) }
 
   // So it's the very packet that was sent.
   claim every sent: Packet {
-    if succeeds and is_well_formed(sent) and bytes == packet_bytes(sent) { result == sent }
+    if succeeds and encodes(bytes, sent) { result == sent }
   } by {
-    if succeeds and is_well_formed(sent) and bytes == packet_bytes(sent) {
-      has_one_reading(result, sent)
-    }
+    if succeeds and encodes(bytes, sent) { has_one_reading(result, sent) }
+  }
+
+  // A well-formed packet is only ever refused for its depth.
+  claim every sent: Packet {
+    if encodes(bytes, sent) { succeeds or fails :too_deep }
   }
 
   read_nested(bytes) catch TooDeep(_) { fail Malformed.too_deep }
@@ -29,7 +32,10 @@ pub fn read(bytes: [u8]) -> Packet fails Malformed {
 
 fn read_nested(bytes: [u8]) -> Packet {
   max_depth 64
-  claim if succeeds { bytes == packet_bytes(result) and is_well_formed(result) }
+  claim if succeeds { encodes(bytes, result) }
+  claim every sent: Packet {
+    if encodes(bytes, sent) { succeeds or fails TooDeep }
+  }
 
   if not bytes.starts_with(bundle_mark) { return :message(message.read(bytes)) }
   time = bytes.be64(bundle_mark.size) else fail Malformed.truncated
@@ -37,7 +43,11 @@ fn read_nested(bytes: [u8]) -> Packet {
   while not input.is_at_end() {
     invariant bytes[header_size..] == elements_bytes(elements) + input.rest
     invariant are_well_formed(elements)
+    invariant every sent: Packet {
+      if encodes(bytes, sent) { are_elements_from(input.rest, sent, elements.size) }
+    }
 
+    proof next_element(bytes, input.rest, elements.size)
     elements.push(read_nested(message.read_sized(edit input)))
   }
 
@@ -76,8 +86,12 @@ pub fn write_bundle(
 
 // ## What the claims mean
 
+pub spec fn encodes(bytes: [u8], packet: Packet) -> Bool {
+  is_well_formed(packet) and bytes == packet_bytes(packet)
+}
+
 // A packet's bytes, as OSC 1.0 gives them.
-pub spec fn packet_bytes(packet: Packet) -> [u8] {
+spec fn packet_bytes(packet: Packet) -> [u8] {
   match packet {
     :message(each) => each.bytes
     :bundle(time, elements) => "#bundle\0".bytes
@@ -99,7 +113,7 @@ spec fn are_well_formed(elements: [Packet]) -> Bool {
 }
 
 // Each message is valid by itself, and each element's size fits in its four bytes.
-pub spec fn is_well_formed(packet: Packet) -> Bool {
+spec fn is_well_formed(packet: Packet) -> Bool {
   match packet {
     :message(each) => message.read(each.bytes) returns each
     :bundle(_, elements) => every element in elements {

@@ -2,7 +2,7 @@
 part of packet
 
 // No bytes can be read as two different packets.
-pub proof fn has_one_reading(a: Packet, b: Packet) {
+proof fn has_one_reading(a: Packet, b: Packet) {
   require is_well_formed(a), is_well_formed(b), packet_bytes(a) == packet_bytes(b)
   decreases (packet_bytes(a).size, 0)
   claim a == b
@@ -35,15 +35,47 @@ proof fn elements_have_one_reading(a: [Packet], b: [Packet]) {
 }
 
 // The first element's size says where it ends, and where the others begin.
+spec fn begins_with_element(bytes: [u8], first: Packet, others: [Packet]) -> Bool {
+  end = 4 + packet_bytes(first).size
+  end <= bytes.size
+    and big_endian(bytes[..4]) == end - 4
+    and bytes[4..end] == packet_bytes(first)
+    and bytes[end..] == elements_bytes(others)
+}
+
 proof fn first_element(elements: [Packet]) {
   require elements.size > 0, are_well_formed(elements)
+  claim begins_with_element(elements_bytes(elements), elements[0], elements[1..])
 
-  spec bytes = elements_bytes(elements)
-  spec end = 4 + packet_bytes(elements[0]).size
-  claim end <= bytes.size and big_endian(bytes[..4]) == end - 4
-  claim bytes[4..end] == packet_bytes(elements[0]) and bytes[end..] == elements_bytes(elements[1..])
-
+  spec first = packet_bytes(elements[0])
   prove elements == [elements[0]] + elements[1..]
-  prove bytes == sized(packet_bytes(elements[0])) + elements_bytes(elements[1..])
-  prove bytes[..4] == big_endian_bytes(end - 4, 4)
+  prove elements_bytes(elements) == sized(first) + elements_bytes(elements[1..])
+  prove elements_bytes(elements)[..4] == big_endian_bytes(first.size, 4)
+}
+
+// Whether `rest` is the bytes of a bundle's elements, from this position on.
+spec fn are_elements_from(rest: [u8], bundle: Packet, position: Int) -> Bool {
+  bundle is :bundle(_, all)
+    and 0 <= position <= all.size
+    and rest == elements_bytes(all[position..])
+}
+
+// If any of a bundle's bytes are left, they begin with its next element.
+proof fn next_element(bytes: [u8], rest: [u8], position: Int) {
+  require rest.size > 0
+  claim every sent: Packet {
+    if encodes(bytes, sent)
+        and are_elements_from(rest, sent, position)
+        and sent is :bundle(_, all) {
+      position < all.size
+        and is_well_formed(all[position])
+        and begins_with_element(rest, all[position], all[position + 1..])
+    }
+  } by {
+    if encodes(bytes, sent)
+        and are_elements_from(rest, sent, position)
+        and sent is :bundle(_, all) {
+      first_element(all[position..])
+    }
+  }
 }

@@ -113,6 +113,21 @@ fn Dispatcher.drop_silent_displays(edit self) {
 }
 
 fn Dispatcher.receive(edit self, sender: net.Peer, datagram: [u8], now: Moment) {
+  // If the bytes that arrived nest a bundle that's timed backward, no stand gets any of them.
+  claim every sent: Packet {
+    if packet.encodes(datagram, sent) and cues.runs_backward(sent) { was_refused(self, old self) }
+  }
+
+  // Any other datagram is refused in the same way, or else it's accepted just as it was sent.
+  claim Dispatcher.accept returned _ or was_refused(self, old self)
+  claim before Dispatcher.accept(_, _, parsed, at) {
+    packet.encodes(datagram, parsed) and at == now and Dispatcher.accept never called
+  }
+
+  claim every sent: Packet {
+    if packet.encodes(datagram, sent) { Dispatcher.accept called or packet.read failed :too_deep }
+  }
+
   @accept(sender, packet.read(datagram), now) catch e {
     reason: LogLine = match e {
       Malformed(malformed) => malformed.reason
@@ -128,11 +143,36 @@ fn Dispatcher.receive(edit self, sender: net.Peer, datagram: [u8], now: Moment) 
   }
 }
 
+// Nothing was sent, nothing has changed, and something was logged.
+spec fn was_refused(dispatcher: Dispatcher, earlier: Dispatcher) -> Bool {
+  Udp.reply never called and identical(dispatcher, earlier) and Log.line called
+}
+
 // Every check comes before the first send, so that no stand acts on part of a refused packet.
 fn Dispatcher.accept(edit self, sender: net.Peer, packet: Packet, now: Moment) {
   claim if cues.runs_backward(packet) { fails }
-  claim if fails {
-    Udp.reply never called and identical(@schedule, old @schedule)
+  claim if fails { Udp.reply never called and identical(self, old self) }
+
+  // Cues are only refused if one of them can't be sent or they don't fit in the schedule. Otherwise
+  // those that are due go out now, and the others wait.
+  claim if not is_request(packet) and cues.split(packet) returns new_cues {
+    due = new_cues.filter(cue => cue.time.is_due(now))
+    later = new_cues.filter(cue => not cue.time.is_due(now))
+    if fails {
+      Schedule.admit failed _ or any cue in new_cues { not is_sendable(cue) }
+    } else {
+      (every cue in new_cues { is_sendable(cue) })
+        and Dispatcher.send_cues(_, due) returned _
+        and Dispatcher.send_cues.calls.size == 1
+        and is_permutation(@schedule.waiting, old @schedule.waiting + later)
+    }
+  }
+
+  // A request leaves the waiting cues alone, and a cue leaves the displays alone.
+  claim if is_request(packet) {
+    identical(@schedule, old @schedule)
+  } else {
+    identical(@displays, old @displays)
   }
 
   if packet is :message(request) and requests.is_request(request.address.text) {
@@ -199,4 +239,14 @@ fn Dispatcher.send(self, peer: net.Peer, datagram: [u8]) {
   if Udp.reply(@socket, peer, datagram) is not :sent {
     Log.line("couldn't send to {name_of(peer)}")
   }
+}
+
+spec fn is_request(packet: Packet) -> Bool {
+  packet is :message(message) and message.address.text.starts_with("/dispatcher/")
+}
+
+// The cue fits in a UDP datagram as one bundle, and holds no request.
+spec fn is_sendable(cue: Cue) -> Bool {
+  packet.bundle_bytes(cue.time, cue.messages).size <= 65_507
+    and every message in cue.messages { not message.address.text.starts_with("/dispatcher/") }
 }

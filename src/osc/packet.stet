@@ -57,6 +57,7 @@ fn read_nested(bytes: [u8]) -> Packet {
 // Returns how many bytes a bundle of these messages takes.
 pub fn bundle_size(messages: [Message]) -> i128 {
   claim 0 <= result <= header_size + messages.size * (4 + message.max_size)
+  claim every time: TimeTag { result == bundle_bytes(time, messages).size }
 
   header_size + messages.sum(each => 4 + i128(each.bytes.size))
 }

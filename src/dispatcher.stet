@@ -185,6 +185,10 @@ fn Dispatcher.accept(edit self, sender: net.Peer, packet: Packet, now: Moment) {
 }
 
 fn Dispatcher.answer(edit self, sender: net.Peer, request: Message) {
+  // A request can't change another display's registration, or send anything to one.
+  claim displays.leaves_others_alone(@displays, old @displays, sender)
+  claim before Udp.reply(_, peer, _) { peer == sender and Udp.reply never called }
+
   reply = requests.answer(edit @displays, sender, request, Clock.monotonic())
   @send(sender, reply)
 }

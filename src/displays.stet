@@ -35,6 +35,15 @@ pub fn Displays.register(
   now: MonotonicTime,
 ) fails Refusal {
   claim if fails { identical(self, old self) }
+  claim succeeds
+    == (1 <= addresses.size <= 16 and ((old @by_peer).has(peer) or (old @by_peer).size < 256))
+  claim if succeeds {
+    @by_peer.get(peer) is some(display)
+      and display.addresses == addresses
+      and display.expires == now + 60s
+  }
+
+  claim leaves_others_alone(self, old self, peer)
 
   if addresses.is_empty() { fail :bad_addresses }
   if addresses.size > max_addresses { fail :too_many_addresses }
@@ -42,10 +51,23 @@ pub fn Displays.register(
   @by_peer[peer] = Display { addresses, expires: now + lease }
 }
 
-pub fn Displays.unregister(edit self, peer: net.Peer) { @by_peer.swap_remove(peer) }
+pub fn Displays.unregister(edit self, peer: net.Peer) {
+  claim not @by_peer.has(peer) and leaves_others_alone(self, old self, peer)
+
+  @by_peer.swap_remove(peer)
+}
 
 // Removes the displays whose leases have run out, and returns them.
 pub fn Displays.remove_expired(edit self, now: MonotonicTime) -> List<net.Peer> {
+  claim every peer: net.Peer {
+    @by_peer.get(peer)
+      == if (old @by_peer).get(peer) is some(display) and now < display.expires {
+        some(display)
+      } else {
+        none
+      }
+  }
+
   expired =
     @by_peer.filter_map((peer, display) => if display.expires <= now { some(peer) } else { none })
   @by_peer.retain((_, display) => now < display.expires)
@@ -67,4 +89,10 @@ pub fn Display.bundle_for(self, cue: Cue) -> List<u8>? {
 
 pub spec fn Display.wants_any_of(self, cue: Cue) -> Bool {
   any message in cue.messages { @wants(message) }
+}
+
+pub spec fn leaves_others_alone(displays: Displays, earlier: Displays, peer: net.Peer) -> Bool {
+  every other: net.Peer {
+    other == peer or displays.by_peer.get(other) == earlier.by_peer.get(other)
+  }
 }

@@ -1,11 +1,11 @@
 // The cues that are waiting for their time.
 import ./cues { Cue }
+import ./osc/time_tag { TimeTag }
 
 pub data Limits { cues: Size = 10_000, bytes: Size = 16 << 20 }
 
 pub data Full {}
 
-// Cues with the same time stay in the order that they arrived.
 pub type Schedule { limits: Limits, pub readonly waiting: List<Cue> = [], bytes: Size = 0 }
   claim every i in 0..@waiting.size, j in 0..i { @waiting[j].time <= @waiting[i].time }
   claim @bytes == @waiting.sum(cue => cue.size())
@@ -24,13 +24,19 @@ pub fn Schedule.admit(edit self, cues: [Cue], now: Moment) -> List<Cue> fails Fu
     result == cues.filter(cue => cue.time.is_due(now)) and is_permutation(@waiting, wanted)
   }
 
+  // Cues with the same time stay in the order that they arrived.
+  claim if succeeds { keeps_ties_in_order(@waiting, wanted) }
+
   later = cues.filter(cue => not cue.time.is_due(now))
   bytes = i128(@bytes) + later.sum(cue => cue.size())
   if @waiting.size + later.size > @limits.cues or bytes > @limits.bytes { fail Full {} }
   for done, cue in later {
     invariant is_permutation(@waiting, old @waiting + later[..done])
+    invariant keeps_ties_in_order(@waiting, old @waiting + later[..done])
 
-    @waiting.insert(@waiting.partition_point(other => other.time <= cue.time), cue)
+    place = @waiting.partition_point(other => other.time <= cue.time)
+    proof goes_after_its_ties(@waiting, place, cue)
+    @waiting.insert(place, cue)
   }
 
   @bytes = Size(bytes)
@@ -52,3 +58,17 @@ pub fn Schedule.take_due(edit self, now: Moment) -> List<Cue> {
 }
 
 pub fn Schedule.next_moment(self) -> Moment? { @waiting.first().map(cue => cue.time.moment()) }
+
+spec fn keeps_ties_in_order(cues: [Cue], as_they_arrived: [Cue]) -> Bool {
+  every time: TimeTag {
+    cues.filter(cue => cue.time == time) == as_they_arrived.filter(cue => cue.time == time)
+  }
+}
+
+proof fn goes_after_its_ties(cues: [Cue], place: Int, added: Cue) {
+  require 0 <= place <= cues.size, every i in place..cues.size { cues[i].time > added.time }
+  claim keeps_ties_in_order(cues[..place] + [added] + cues[place..], cues + [added])
+
+  prove cues == cues[..place] + cues[place..]
+  prove cues[place..].filter(cue => cue.time == added.time) == []
+}

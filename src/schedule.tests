@@ -1,5 +1,5 @@
 import ./osc/message
-import ./osc/time_tag { TimeTag, immediately }
+import ./osc/time_tag { immediately }
 import ./wire
 
 fn at(second: Int) -> Moment { Moment.from_seconds(second) }

@@ -20,12 +20,12 @@ fn connect() -> net.Socket {
 
 fn send(socket: net.Socket, datagram: [u8]) { expect Udp.write(socket, datagram) is :sent }
 
-// Returns the datagrams that arrive until there's a second of silence.
+// Returns the datagrams that arrive until there's a moment of silence.
 fn receive_all(socket: net.Socket) -> List<List<u8>> {
   var datagrams = List<List<u8>>()
   loop {
     var datagram = List<u8>()
-    received = tasks.limit_waits(1s, () => Udp.receive(socket, edit datagram, receive_limit))
+    received = tasks.limit_waits(10ms, () => Udp.receive(socket, edit datagram, receive_limit))
     if received is not :ok(_, _) { return datagrams }
     datagrams.push(datagram)
   }
@@ -72,4 +72,121 @@ test "a shutdown that cuts a backlog short logs how much of it wasn't sent" {
   backlog = List.filled(3, cues.split(packet.read(wire.message("/page")))[0])
   tasks.cancel_when(() => dispatcher.send_cues(backlog), () => {})
   expect Log.lines == ["stopping; cues that were due but weren't sent: 3"]
+}
+
+// ## The server against a plain model of the rules
+
+// Time passes in ticks. A lease of 60 s lasts for the tick that it begins in, and two more.
+const tick = 25s
+
+type Stand = Int where 0 <= it <= 1
+type Ticks = Int where -1 <= it <= 3  // from now, so some are overdue
+type Topic = page | bow
+type Element = note(Topic) | nested(Ticks, List<Element>)
+type Step = register(Stand, List<Topic>) | unregister(Stand) | cue(Ticks, List<Element>) | wait
+type Steps = List<Step> where it.size <= 24
+
+data Note { due: Int, topic: Topic, bytes: List<u8> }
+
+type Model {
+  start: Moment,
+  now: Int = 0,
+  notes_written: Int = 0,
+  topics: [List<Topic>; 2] = [[], []],
+  registered_at: [Int; 2] = [0, 0],
+  waiting: List<List<Note>> = [],  // each packet's notes, in the order that they arrived
+  owed: [List<List<u8>>; 2] = [[], []],
+}
+
+fn Model.tag(self, due: Int) -> u64 { wire.tag_at(@start + tick * due) }
+
+// Returns a bundle's bytes, and adds its notes to `notes`. Each note has a number of its own.
+fn Model.write(edit self, ticks: Ticks, elements: [Element], edit notes: List<Note>) -> List<u8> {
+  var written = List<List<u8>>()
+  for element in elements {
+    match element {
+      :nested(inner_ticks, inner) => written.push(@write(inner_ticks, inner, edit notes))
+      :note(topic) => {
+        @notes_written += 1
+        bytes = wire.message("/{topic.name}", ["{@notes_written}"])
+        notes.push(Note { due: @now + ticks, topic, bytes })
+        written.push(bytes)
+      }
+    }
+  }
+
+  wire.bundle(@tag(@now + ticks), written)
+}
+
+fn runs_forward(ticks: Ticks, elements: [Element]) -> Bool {
+  elements.all(element => match element {
+    :note(_) => true
+    :nested(inner_ticks, inner) => inner_ticks >= ticks and runs_forward(inner_ticks, inner)
+  })
+}
+
+fn Model.send_what_is_due(edit self) {
+  for due in @now - 1..=@now {
+    for notes in @waiting {
+      for stand in 0..2 {
+        wanted = notes.filter(note => note.due == due and @topics[stand].has(note.topic))
+        if not wanted.is_empty() and @now - @registered_at[stand] <= 2 {
+          @owed[stand].push(wire.bundle(@tag(due), wanted.map(note => note.bytes)))
+        }
+      }
+    }
+  }
+
+  @waiting = @waiting.map(notes => notes.filter(note => note.due > @now))
+}
+
+// Takes a step in both the server and the model.
+fn Model.act(edit self, step: Step, console: net.Socket, stands: [net.Socket]) {
+  match step {
+    :register(stand, listed) => {
+      topics = Topic.all.filter(topic => listed.has(topic))
+      addresses = topics.map(topic => "/{topic.name}")
+      send(stands[stand], wire.message("/dispatcher/register", addresses.map(each => each[..])))
+      if topics.is_empty() {
+        @owed[stand].push(wire.message("/dispatcher/refused", ["bad_addresses"]))
+      } else {
+        @owed[stand].push(registered())
+        @topics[stand] = topics
+        @registered_at[stand] = @now
+      }
+    }
+    :unregister(stand) => {
+      send(stands[stand], wire.message("/dispatcher/unregister"))
+      @owed[stand].push(wire.message("/dispatcher/done", ["unregister"]))
+      @topics[stand] = []
+    }
+    :cue(ticks, elements) => {
+      var notes = List<Note>()
+      send(console, @write(ticks, elements, edit notes))
+      if runs_forward(ticks, elements) { @waiting.push(notes) }
+    }
+    :wait => {
+      @now += 1
+      _ = tasks.sleep(@start + tick * @now - Clock.now())
+    }
+  }
+
+  @send_what_is_due()
+}
+
+test "the stands get just what a plain model says, at each step" (steps: Steps) {
+  with_server(() => {
+    stands = List.filled_by(2, _ => connect())
+    console = connect()
+    var model = Model { start: Clock.now() }
+    opening: List<Step> = [:register(0, [:page, :bow]), :register(1, [:bow])]
+    for step in opening + steps + List.filled(3, Step.wait) {
+      model.act(step, console, stands)
+      for stand in 0..2 {
+        expect receive_all(stands[stand]) == replace(edit model.owed[stand], [])
+      }
+    }
+
+    expect receive_all(console).is_empty()
+  })
 }

@@ -57,7 +57,9 @@ pub fn Schedule.take_due(edit self, now: Moment) -> List<Cue> {
   due
 }
 
-pub fn Schedule.next_moment(self) -> Moment? { @waiting.first().map(cue => cue.time.moment()) }
+pub fn Schedule.next_moment(self) -> Moment? {
+  if @waiting.is_empty() { none } else { @waiting[0].time.moment() }
+}
 
 spec fn keeps_ties_in_order(cues: [Cue], as_they_arrived: [Cue]) -> Bool {
   every time: TimeTag {

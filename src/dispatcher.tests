@@ -61,6 +61,45 @@ test "traffic that never pauses doesn't hold up a waiting cue" {
   })
 }
 
+test "cues that are a millisecond apart each go out in their own millisecond" {
+  with_server(() => {
+    stand = connect_stand()
+    start = Clock.now() + 1s
+    for i in 0..20 { send(stand, page_at(start + 1ms * i, i)) }
+    for i in 0..20 {
+      var datagram = List<u8>()
+      expect Udp.receive(stand, edit datagram, receive_limit) is :ok(_, _)
+      expect datagram == page_at(start + 1ms * i, i) and Clock.now() == start + 1ms * i
+    }
+  })
+}
+
+test "a send that fails is logged, and the other displays and later cues still go out" {
+  with_server(() => {
+    (violin, horn) = (connect_stand(), connect_stand())
+    (first, second) = (page_at(Clock.now(), 1), page_at(Clock.now(), 2))
+    Udp.reply.answer_next(each(:refused, :timed_out))
+    for packet in [first, second] { send(horn, packet) }
+    expect receive_all(violin) == [second] and receive_all(horn) == [first, second]
+    expect Log.lines.size == 1 and Log.lines[0].starts_with("couldn't send to")
+  })
+}
+
+test "the network's report of an undelivered datagram doesn't stop the server" {
+  Udp.receive.answer_next(:refused)
+  with_server(() => {
+    _ = tasks.sleep(1ms)  // This lets the server take that answer, and not the stand.
+    expect Udp.receive returned :refused
+    _ = connect_stand()
+  })
+}
+
+test "a socket that fails stops the server" {
+  socket = net.listen_udp("127.0.0.1", 9000)
+  Udp.receive.answer_next(each(:closed, :malformed))
+  expect not tasks.cancel_when(() => serve(socket), () => { _ = tasks.sleep(1s) })
+}
+
 test "a shutdown that cuts a backlog short logs how much of it wasn't sent" {
   socket = net.listen_udp("127.0.0.1", 9000)
   dispatcher = Dispatcher {

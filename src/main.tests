@@ -62,6 +62,20 @@ test "a display registers, or is told why it can't" {
   })
 }
 
+test "each of a display's 16 addresses counts, and a 17th refuses the whole registration" {
+  with_server(() => {
+    addresses = List.filled_by(17, i => "/part{i}")
+    names = addresses.map(address => address[..])
+    register("violin", names[..16])
+    expect send("violin", message("/dispatcher/register", names))
+      == message("/dispatcher/refused", ["too_many_addresses"])
+
+    messages = names.map(name => message(name))
+    cue(bundle(1, messages))
+    expect receive_all("violin") == [bundle(1, messages[..16])]
+  })
+}
+
 test "a display gets no more cues once it has unregistered, or been silent for a minute" {
   with_server(() => {
     for stand in ["violin", "horn", "harp"] { register(stand, ["/page"]) }

@@ -23,6 +23,22 @@ test "every type of argument has its size, so no shorter message passes" {
   for size in 5..bytes.size { expect read(bytes[..size]) fails :truncated }
 }
 
+test "each type of fixed size is accepted at that size alone" {
+  (tags, size) = each(("TFNI", 0), ("ifcrm", 4), ("hdt", 8))
+  for tag in tags.chars {
+    for given in 0..=12 {
+      bytes = "/a\0\0,{tag}\0\0{"x".repeat(given)}"
+      if given < size {
+        expect read(bytes) fails :truncated
+      } else if given > size {
+        expect read(bytes) fails :extra_bytes
+      } else {
+        expect read(bytes) succeeds
+      }
+    }
+  }
+}
+
 test "a message with no arguments may leave out its type tags" {
   expect read(each("/go\0", "/go\0,\0\0\0")).strings() == some([])
 }

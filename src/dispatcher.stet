@@ -38,7 +38,14 @@ pub fn serve(socket: net.Socket) -> Bool {
     last Clock.now() returned now and after Udp.receive returned _ { Clock.now called }
   }
 
-  // So a new cue can't overtake a waiting one.
+  // What the schedule hands over is only sent once.
+  claim before Dispatcher.send_cues {
+    (after Dispatcher.send_cues returned _ {
+      Schedule.take_due called or Schedule.admit returned _
+    })
+  }
+
+  // A new cue can't overtake a waiting one.
   claim before Dispatcher.receive(dispatcher, _, _, now) {
     last Clock.now() returned now
       and every cue in dispatcher.schedule.waiting { not cue.time.has_come(now) }

@@ -7,15 +7,10 @@ proof fn has_one_reading(a: Packet, b: Packet) {
   decreases (packet_bytes(a).size, 0)
   claim a == b
 
+  // The first byte tells a message from a bundle.
   prove (a is :message(_)) == (packet_bytes(a)[0] == '/')
-  prove (b is :message(_)) == (packet_bytes(b)[0] == '/')
 
   if a is :bundle(a_time, a_elements) and b is :bundle(b_time, b_elements) {
-    prove packet_bytes(a)[8..16] == big_endian_bytes(Int(u64(a_time)), 8)
-    prove packet_bytes(b)[8..16] == big_endian_bytes(Int(u64(b_time)), 8)
-    prove a_time == b_time
-    prove packet_bytes(a)[16..] == elements_bytes(a_elements)
-    prove packet_bytes(b)[16..] == elements_bytes(b_elements)
     elements_have_one_reading(a_elements, b_elements)
   }
 }
@@ -30,7 +25,6 @@ proof fn elements_have_one_reading(a: [Packet], b: [Packet]) {
   if a.size > 0 and b.size > 0 {
     has_one_reading(a[0], b[0])
     elements_have_one_reading(a[1..], b[1..])
-    prove a == [a[0]] + a[1..] and b == [b[0]] + b[1..]
   }
 }
 
@@ -46,11 +40,6 @@ spec fn begins_with_element(bytes: [u8], first: Packet, others: [Packet]) -> Boo
 proof fn first_element(elements: [Packet]) {
   require elements.size > 0, are_well_formed(elements)
   claim begins_with_element(elements_bytes(elements), elements[0], elements[1..])
-
-  spec first = packet_bytes(elements[0])
-  prove elements == [elements[0]] + elements[1..]
-  prove elements_bytes(elements) == sized(first) + elements_bytes(elements[1..])
-  prove elements_bytes(elements)[..4] == big_endian_bytes(first.size, 4)
 }
 
 // Whether `rest` is the bytes of a bundle's elements, from this position on.
@@ -70,12 +59,6 @@ proof fn next_element(bytes: [u8], rest: [u8], position: Int) {
       position < all.size
         and is_well_formed(all[position])
         and begins_with_element(rest, all[position], all[position + 1..])
-    }
-  } by {
-    if encodes(bytes, sent)
-        and are_elements_from(rest, sent, position)
-        and sent is :bundle(_, all) {
-      first_element(all[position..])
     }
   }
 }

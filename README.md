@@ -90,24 +90,49 @@ These are left out:
 
 ## What's proved, and what's tested
 
+The numbers are those of the rules in NOTES.md. To "send" is to hand a datagram to the system, since
+no proof reaches the network or a stand.
+
 Proved:
-- The server only starts to send a cue if its latest reading of the clock had reached the cue's time
-  tag. The comparison is exact, with no rounding.
-- Once a packet has been parsed, it's refused if a nested bundle at any depth is earlier than the one
-  around it, and the timing check refuses no other. A refused packet sends nothing, and leaves the
-  waiting cues as they were.
-- A parsed packet's messages are grouped into one cue for each time, in their original order, with
-  none lost or repeated.
-- The bundle that's built for a display holds the cue's tag and exactly the messages that the
-  display wants, in order. Which messages it wants is only tested.
-- The schedule loses and repeats no cue, hands over all that are due whenever it's asked, and only
-  refuses cues that would take it past its limits.
-- The waiting cues, the displays and their addresses stay within their limits, though measuring a
-  cue's bytes is only tested.
+- **Never early (1).** The server only starts to send a cue if its latest reading of the clock had
+  reached the cue's time tag. The comparison is exact, with no rounding.
+- **Never held back (2).** After every wait, whether or not a datagram came, the server reads the
+  clock and sends all the waiting cues that are due, earliest first. Only then does it handle the
+  datagram, so a new cue can't overtake them. The time limit that it works out for a wait never runs
+  past a waiting cue's time. That it really wakes then is only tested.
+- **None lost or repeated (2).** Each datagram that's read is handled. The schedule loses and repeats
+  no cue, and keeps those with the same time in the order that they arrived. However many cues are
+  due together, each is sent once to every display that wants it, even if another send fails. Only a
+  shutdown cuts that short.
+- **Read as it was sent (3, 4).** A parsed packet has exactly the tags, the nesting, the messages and
+  the order of the bytes that arrived, and each message's address is the string that it begins with.
+  If its messages and its framing are valid, the parser only refuses a packet for its depth. Which
+  messages count as valid, and the limit of 64 levels, are only tested.
+- **Refused whole (3).** If the bytes that arrived nest a bundle, at any depth, that's earlier than
+  the one around it, they're refused. A packet that's refused for any reason sends nothing, changes
+  neither the waiting cues nor the displays, and writes a line to the log. That the line gives the
+  right reason is only tested.
+- **Otherwise accepted.** A parsed packet of cues is only refused for backward timing, a cue that's
+  too large for a datagram, a `/dispatcher/` address in a bundle, or a full schedule. If it isn't, its
+  due cues are sent at once, and the others wait.
+- **Together and in order (4).** A packet's messages are grouped into one cue for each time, in their
+  original order, with none lost or repeated. A display is sent one bundle for a cue, with the cue's
+  tag and exactly the messages that it wants, unchanged and in order. Which messages it wants is
+  only tested.
+- **Only while registered (5).** A registration replaces a display's addresses for 60 seconds. A
+  display is dropped once they've passed, and not before unless it unregisters. No cue goes to one
+  whose time had run out when the server last woke, and no request changes another display's
+  registration. Reading a request's verb and addresses, and wording its reply, are only tested.
+- **Within limits (6).** The waiting cues, their bytes as bundles, the displays and their addresses
+  stay within their limits. That the schedule's are the numbers above is only tested.
 - No index or arithmetic in the server's own code can fail, apart from the sum that adds to the
   schedule's bytes. That and the stack's depth are checked at run time.
 
-Only tested: parsing, pattern matching, registering and leases, the log, the order of cues that have
-the same time, and that the loop wakes on time and sends each bundle to its display. The tests run
-the real `main` on a simulated network and clock, and test/largest.py runs the built server at each
-limit, with real sockets and damaged packets.
+Also only tested: that parsing and matching always finish, that bursts fit and their losses are
+counted, and starting and stopping. Speed and memory were measured by hand.
+
+- src/main.tests runs the real `main` on a simulated network and clock.
+- src/dispatcher.tests runs the loop under unbroken traffic and socket failures, and compares it with
+  a plain model on generated registrations, packets and waits.
+- src/osc/pattern.tests compares pattern matching with a slow matcher.
+- test/largest.py runs the built server at each limit, with real sockets, bursts and damaged packets.

@@ -11,8 +11,8 @@
   reach the port may do both.
 - **What about dates from 7 February 2036?** OSC 1.0's time tags end there. A tag is always read as
   a time since 1900, so one that has wrapped around counts as overdue.
-- **Should cues that are due together be spaced out for a stand?** We say no, since the spec wants an
-  overdue cue to go out at once. So a stand can lose some if more arrive than its buffer holds.
+- **Should cues that are due together be spaced out for a stand?** We say no, since the spec wants
+  an overdue cue to go out at once. So a stand can lose some if more arrive than its buffer holds.
 
 ## Rules that must always hold
 1. No cue reaches my stand before its time.

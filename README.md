@@ -65,15 +65,15 @@ A schedule full of the smallest messages took 135 MB.
 can't slow a sender down, so whatever doesn't fit in a receiver's buffer is lost. These figures are
 from Linux on loopback, and a real network may carry less.
 
-- **Steadily,** the server sent about 400,000 small bundles a second to many stands. That's 1,500 cues
-  a second if all 256 stands want each one, and it relayed over 100,000 to a single stand.
+- **Steadily,** the server sent about 400,000 small bundles a second to many stands. That's 1,500
+  cues a second if all 256 stands want each one, and it relayed over 100,000 to a single stand.
 - **In a burst,** the server's buffer holds about 10,000 small packets, or 120 of the largest, even
   if it reads none meanwhile. That needs `net.core.rmem_max` to be 4194304 or more, and the server
   says so as it starts if it isn't. At the common setting of 212992, expect room for about 500.
   Anything more is lost, and the log says how many: `lost 64 datagrams that came faster than …`.
 - **A stand has a buffer too,** which by default holds 256 small bundles. Cues that are due together
-  are sent with no pause, so a stand that expects more should raise its `SO_RCVBUF`. The server can't
-  see what a stand drops, so that isn't logged.
+  are sent with no pause, so a stand that expects more should raise its `SO_RCVBUF`. The server
+  can't see what a stand drops, so that isn't logged.
 
 ## How much of OSC 1.0
 
@@ -100,25 +100,25 @@ Proved:
   clock and sends all the waiting cues that are due, earliest first. Only then does it handle the
   datagram, so a new cue can't overtake them. The time limit that it works out for a wait never runs
   past a waiting cue's time. That it really wakes then is only tested.
-- **None lost or repeated (2).** Each datagram that's read is handled. The schedule loses and repeats
-  no cue, and keeps those with the same time in the order that they arrived. However many cues are
-  due together, each is sent once to every display that wants it, even if another send fails. Only a
-  shutdown cuts that short.
-- **Read as it was sent (3, 4).** A parsed packet has exactly the tags, the nesting, the messages and
-  the order of the bytes that arrived, and each message's address is the string that it begins with.
-  If its messages and its framing are valid, the parser only refuses a packet for its depth. Which
-  messages count as valid, and the limit of 64 levels, are only tested.
+- **None lost or repeated (2).** Each datagram that's read is handled. The schedule loses and
+  repeats no cue, and keeps those with the same time in the order that they arrived. However many
+  cues are due together, each is sent once to every display that wants it, even if another send
+  fails. Only a shutdown cuts that short.
+- **Read as it was sent (3, 4).** A parsed packet has exactly the tags, the nesting, the messages
+  and the order of the bytes that arrived, and each message's address is the string that it begins
+  with. If its messages and its framing are valid, the parser only refuses a packet for its depth.
+  Which messages count as valid, and the limit of 64 levels, are only tested.
 - **Refused whole (3).** If the bytes that arrived nest a bundle, at any depth, that's earlier than
   the one around it, they're refused. A packet that's refused for any reason sends nothing, changes
   neither the waiting cues nor the displays, and writes a line to the log. That the line gives the
   right reason is only tested.
 - **Otherwise accepted.** A parsed packet of cues is only refused for backward timing, a cue that's
-  too large for a datagram, a `/dispatcher/` address in a bundle, or a full schedule. If it isn't, its
-  due cues are sent at once, and the others wait.
-- **Together and in order (4).** A packet's messages are grouped into one cue for each time, in their
-  original order, with none lost or repeated. A display is sent one bundle for a cue, with the cue's
-  tag and exactly the messages that it wants, unchanged and in order. Which messages it wants is
-  only tested.
+  too large for a datagram, a `/dispatcher/` address in a bundle, or a full schedule. If it isn't,
+  its due cues are sent at once, and the others wait.
+- **Together and in order (4).** A packet's messages are grouped into one cue for each time, in
+  their original order, with none lost or repeated. A display is sent one bundle for a cue, with the
+  cue's tag and exactly the messages that it wants, unchanged and in order. Which messages it wants
+  is only tested.
 - **Only while registered (5).** A registration replaces a display's addresses for 60 seconds. A
   display is dropped once they've passed, and not before unless it unregisters. No cue goes to one
   whose time had run out when the server last woke, and no request changes another display's
@@ -132,7 +132,8 @@ Also only tested: that parsing and matching always finish, that bursts fit and t
 counted, and starting and stopping. Speed and memory were measured by hand.
 
 - src/main.tests runs the real `main` on a simulated network and clock.
-- src/dispatcher.tests runs the loop under unbroken traffic and socket failures, and compares it with
-  a plain model on generated registrations, packets and waits.
+- src/dispatcher.tests runs the loop under unbroken traffic and socket failures, and compares it
+  with a plain model on generated registrations, packets and waits.
 - src/osc/pattern.tests compares pattern matching with a slow matcher.
-- test/largest.py runs the built server at each limit, with real sockets, bursts and damaged packets.
+- test/largest.py runs the built server at each limit, with real sockets, bursts and damaged
+  packets.

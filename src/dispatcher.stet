@@ -66,6 +66,10 @@ pub fn serve(socket: net.Socket) -> Bool {
       and every _, display in dispatcher.displays.by_peer { now < display.expires }
   }
 
+  // Leases begin and end by the clock's own reading, so none is cut short.
+  claim before Displays.register(now: time) { last Clock.monotonic() returned time }
+  claim before Displays.remove_expired(now: time) { last Clock.monotonic() returned time }
+
   var dispatcher = Dispatcher {
     socket: socket.id(),
     displays: displays.new(),

@@ -35,10 +35,14 @@ fn register() -> List<u8> { wire.message("/dispatcher/register", ["/page"]) }
 
 fn registered() -> List<u8> { wire.message("/dispatcher/done", ["register"]) }
 
-fn connect_stand() -> net.Socket {
-  stand = connect()
+fn register_stand(stand: net.Socket) {
   send(stand, register())
   expect receive_all(stand) == [registered()]
+}
+
+fn connect_stand() -> net.Socket {
+  stand = connect()
+  register_stand(stand)
   stand
 }
 
@@ -111,6 +115,42 @@ test "a shutdown that cuts a backlog short logs how much of it wasn't sent" {
   backlog = List.filled(3, cues.split(packet.read(wire.message("/page")))[0])
   tasks.cancel_when(() => dispatcher.send_cues(backlog), () => {})
   expect Log.lines == ["stopping; cues that were due but weren't sent: 3"]
+}
+
+// ## A network that takes time to send
+
+const send_time = 2ms
+
+data SlowUdp {}
+
+SlowUdp is Udp {
+  fn reply(self, socket: net.Socket, to: net.Peer, bytes: [u8]) -> Udp.reply {
+    _ = tasks.sleep(send_time)
+    Udp.reply(socket, to, bytes)
+  }
+
+  forward listen, connect, connect_public, write, write_all, send, send_public
+  forward receive, receive_now, reply_all, close
+}
+
+fn with_slow_server(client: concurrent fn()) {
+  Network.set_faults(fake_net.no_faults)
+  socket = net.listen_udp("127.0.0.1", 9000)
+  tasks.cancel_when(client, () => {
+    with Udp = SlowUdp {} { _ = serve(socket) }
+  })
+}
+
+test "a shutdown doesn't leave a cue with only some of its stands" {
+  stands = List.filled_by(3, _ => connect())
+  packet = page_at(Clock.now(), 1)
+  with_slow_server(() => {
+    for stand in stands { register_stand(stand) }
+    send(stands[0], packet)
+    _ = tasks.sleep(send_time + 1ms)
+  })
+
+  for stand in stands { expect receive_all(stand) == [packet] }
 }
 
 // ## The server against a plain model of the rules

@@ -153,6 +153,27 @@ test "a shutdown doesn't leave a cue with only some of its stands" {
   for stand in stands { expect receive_all(stand) == [packet] }
 }
 
+test "whenever a shutdown comes, each cue reaches every stand, or none and is counted in the log" {
+  (stop_after, backlog_size) = (1ms * each(1..30), each(1..=4))
+  stands = List.filled_by(3, _ => connect())
+  due = Clock.now() + 1s
+  backlog = List.filled_by(backlog_size, i => page_at(due, i))
+  with_slow_server(() => {
+    for stand in stands { register_stand(stand) }
+    for packet in backlog { send(stands[0], packet) }
+    _ = tasks.sleep(due + stop_after - Clock.now())
+  })
+
+  received = stands.map(stand => receive_all(stand))
+  sent = backlog[..received[0].size]
+  for datagrams in received { expect datagrams == sent }
+
+  unsent = backlog.size - sent.size
+  cut_short = "stopping; cues that were due but weren't sent: {unsent}"
+  stopped: List<Text> = ["stopping; cues still waiting: 0"]
+  expect Log.lines == if unsent == 0 { stopped } else { [cut_short] + stopped }
+}
+
 // ## The server against a plain model of the rules
 
 // Time passes in ticks. A lease of 60 s lasts for the tick that it begins in, and two more.

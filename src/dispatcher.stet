@@ -250,8 +250,9 @@ fn Dispatcher.send_cue(self, cue: Cue) {
   }
 }
 
+// A shutdown would cancel a plain send, and leave a cue with only some of its displays.
 fn Dispatcher.send(self, peer: net.Peer, datagram: [u8]) {
-  if Udp.reply(@socket, peer, datagram) is not :sent {
+  if as_cleanup(() => Udp.reply(@socket, peer, datagram)) is not :sent {
     Log.line("couldn't send to {name_of(peer)}")
   }
 }

@@ -174,6 +174,20 @@ test "whenever a shutdown comes, each cue reaches every stand, or none and is co
   expect Log.lines == if unsent == 0 { stopped } else { [cut_short] + stopped }
 }
 
+test "an overdue cue doesn't wait for the end of a passage that the server is behind on" {
+  with_slow_server(() => {
+    stand = connect_stand()
+    start = Clock.now() + 1s
+    passage = List.filled_by(200, i => page_at(start + 1ms * i, i))
+    for packet in passage { send(stand, packet) }
+    _ = tasks.sleep(start + 10ms - Clock.now())
+
+    urgent = page_at(Clock.now() - 1h, -1)
+    send(stand, urgent)
+    expect receive_all(stand).find(urgent) is some(place) and place < 30
+  })
+}
+
 // ## The server against a plain model of the rules
 
 // Time passes in ticks. A lease of 60 s lasts for the tick that it begins in, and two more.

@@ -188,6 +188,24 @@ test "an overdue cue doesn't wait for the end of a passage that the server is be
   })
 }
 
+test "at any pace, the port is read once the cues that were due when a datagram came have gone" {
+  (gap, delay) = (500us * each(1..=5), 1ms * each(1..20))
+  with_slow_server(() => {
+    stand = connect_stand()
+    start = Clock.now() + 1s
+    times = List.filled_by(100, i => start + gap * i)
+    for i, time in times { send(stand, page_at(time, i)) }
+    _ = tasks.sleep(start + delay - Clock.now())
+
+    urgent = page_at(Clock.now() - 1h, -1)
+    send(stand, urgent)
+    sent = Udp.reply.calls.size - 1  // The first was the reply to the registration.
+    read_by = Clock.now() + send_time * (times.count(time => time <= Clock.now()) - sent)
+    expect receive_all(stand).find(urgent) is some(place)
+      and place <= times.count(time => time <= read_by)
+  })
+}
+
 // ## The server against a plain model of the rules
 
 // Time passes in ticks. A lease of 60 s lasts for the tick that it begins in, and two more.

@@ -19,6 +19,8 @@ const clock_check_interval = 100ms
 
 type Unsendable = too_large | request_in_bundle
 
+type Heard = datagram(net.Peer) | nothing | socket_failed
+
 type Dispatcher { socket: net.SocketId, displays: Displays, schedule: Schedule }
 
 // Returns true once it's canceled, or false if the socket fails.
@@ -33,9 +35,9 @@ pub fn serve(socket: net.Socket) -> Bool {
   // However a wait ends, the cues that are due go out before a datagram is handled, and before the
   // next wait.
   claim before Dispatcher.receive { has_sent_due_cues() }
-  claim before Udp.receive { has_sent_due_cues() }
+  claim before listen { has_sent_due_cues() }
   claim before Schedule.take_due(_, now) {
-    last Clock.now() returned now and after Udp.receive returned _ { Clock.now called }
+    last Clock.now() returned now and after listen returned _ { Clock.now called }
   }
 
   // What the schedule hands over is only sent once.
@@ -52,16 +54,16 @@ pub fn serve(socket: net.Socket) -> Bool {
   }
 
   // Each datagram is handled as it arrived, before the next is read.
-  claim before Udp.receive(_, into) {
-    into.is_empty()
-      and after Udp.receive(_, bytes) returned :ok(_, sender) {
-        Dispatcher.receive(_, sender, bytes) called
-      }
+  claim never uses Udp.receive except [listen]
+  claim before listen(_, into) {
+    into.is_empty() and after listen(_, bytes) returned :datagram(sender) {
+      Dispatcher.receive(_, sender, bytes) called
+    }
   }
 
   // No cue goes to a display whose lease had run out when the wait ended.
   claim before Dispatcher.send_cue(dispatcher, _) {
-    (after Udp.receive returned _ { Clock.monotonic called })
+    (after listen returned _ { Clock.monotonic called })
       and last Clock.monotonic() returned now
       and every _, display in dispatcher.displays.by_peer { now < display.expires }
   }
@@ -79,18 +81,17 @@ pub fn serve(socket: net.Socket) -> Bool {
   var datagram = List<u8>()
   while not is_stopping() {
     datagram.clear()
-    timeout = time_to_wait(dispatcher.schedule, Clock.now())
-    received = tasks.limit_waits(timeout, () => Udp.receive(socket, edit datagram, receive_limit))
+    heard = listen(socket, edit datagram, time_to_wait(dispatcher.schedule, Clock.now()))
 
     dispatcher.drop_silent_displays()
 
     // Both steps use one reading of the clock, so that a new cue can't overtake a waiting one.
     now = Clock.now()
     dispatcher.send_cues(dispatcher.schedule.take_due(now))
-    match received {
-      :ok(_, sender) => dispatcher.receive(sender, datagram, now)
-      :refused | :timed_out | :canceled => {}
-      :closed | :malformed => return false
+    match heard {
+      :datagram(sender) => dispatcher.receive(sender, datagram, now)
+      :nothing => {}
+      :socket_failed => return false
     }
   }
 
@@ -100,8 +101,37 @@ pub fn serve(socket: net.Socket) -> Bool {
 
 // Since each wait, the schedule has been asked for its due cues, and its answer has been sent.
 spec fn has_sent_due_cues() -> Bool {
-  (after Udp.receive returned _ { Schedule.take_due called })
+  (after listen returned _ { Schedule.take_due called })
     and after Schedule.take_due returned due { Dispatcher.send_cues(_, due) returned _ }
+}
+
+// Reads the next datagram, and waits up to `limit` for one.
+fn listen(socket: net.Socket, edit datagram: List<u8>, limit: Duration) -> Heard {
+  // The port is read even if there's no time to wait, and whatever is read is passed on.
+  claim if limit == 0s { Udp.receive_now called }
+  claim Udp.receive.calls.size + Udp.receive_now.calls.size == 1
+  claim every Udp.receive(_, bytes) returned received {
+    if received is :ok(_, sender) { result == :datagram(sender) and datagram == bytes }
+  }
+
+  claim every Udp.receive_now(_, bytes) returned received {
+    if received is :ok(_, sender) { result == :datagram(sender) and datagram == bytes }
+  }
+
+  // A wait of 0s would be canceled before it had looked at the port.
+  if limit == 0s {
+    return match Udp.receive_now(socket, edit datagram, receive_limit) {
+      :ok(_, sender) => :datagram(sender)
+      :empty | :refused => :nothing
+      :closed => :socket_failed
+    }
+  }
+
+  match tasks.limit_waits(limit, () => Udp.receive(socket, edit datagram, receive_limit)) {
+    :ok(_, sender) => :datagram(sender)
+    :refused | :timed_out | :canceled => :nothing
+    :closed | :malformed => :socket_failed
+  }
 }
 
 // Gives the other tasks a turn, and returns whether one of them has canceled this one.

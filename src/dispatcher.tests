@@ -104,6 +104,13 @@ test "a socket that fails stops the server" {
   expect not tasks.cancel_when(() => serve(socket), () => { _ = tasks.sleep(1s) })
 }
 
+test "a socket that fails is noticed even when there's no time to wait" {
+  socket = net.listen_udp("127.0.0.1", 9000)
+  var datagram = List<u8>()
+  Udp.receive_now.answer_next(:closed)
+  expect listen(socket, edit datagram, 0s) is :socket_failed
+}
+
 test "a shutdown that cuts a backlog short logs how much of it wasn't sent" {
   socket = net.listen_udp("127.0.0.1", 9000)
   dispatcher = Dispatcher {

@@ -31,6 +31,8 @@ fn receive_all(socket: net.Socket) -> List<List<u8>> {
   }
 }
 
+fn sleep_until(time: Moment) { _ = tasks.sleep(time - Clock.now()) }
+
 fn register() -> List<u8> { wire.message("/dispatcher/register", ["/page"]) }
 
 fn registered() -> List<u8> { wire.message("/dispatcher/done", ["register"]) }
@@ -168,7 +170,7 @@ test "whenever a shutdown comes, each cue reaches every stand, or none and is co
   with_slow_server(() => {
     for stand in stands { register_stand(stand) }
     for packet in backlog { send(stands[0], packet) }
-    _ = tasks.sleep(due + stop_after - Clock.now())
+    sleep_until(due + stop_after)
   })
 
   received = stands.map(stand => receive_all(stand))
@@ -187,7 +189,7 @@ test "an overdue cue doesn't wait for the end of a passage that the server is be
     start = Clock.now() + 1s
     passage = List.filled_by(200, i => page_at(start + 1ms * i, i))
     for packet in passage { send(stand, packet) }
-    _ = tasks.sleep(start + 10ms - Clock.now())
+    sleep_until(start + 10ms)
 
     urgent = page_at(Clock.now() - 1h, -1)
     send(stand, urgent)
@@ -202,7 +204,7 @@ test "at any pace, the port is read once the cues that were due when a datagram 
     start = Clock.now() + 1s
     times = List.filled_by(100, i => start + gap * i)
     for i, time in times { send(stand, page_at(time, i)) }
-    _ = tasks.sleep(start + delay - Clock.now())
+    sleep_until(start + delay)
 
     urgent = page_at(Clock.now() - 1h, -1)
     send(stand, urgent)
@@ -210,6 +212,33 @@ test "at any pace, the port is read once the cues that were due when a datagram 
     read_by = Clock.now() + send_time * (times.count(time => time <= Clock.now()) - sent)
     expect receive_all(stand).find(urgent) is some(place)
       and place <= times.count(time => time <= read_by)
+  })
+}
+
+// Has the server spend 200 ms on cues for another stand, from `time` on.
+fn keep_busy(time: Moment) -> net.Socket {
+  other = connect()
+  send(other, wire.message("/dispatcher/register", ["/beat"]))
+  for _ in 0..100 {
+    send(other, wire.bundle(wire.tag_at(time), [wire.message("/beat")]))
+  }
+
+  other
+}
+
+test "a stand that registers again in time keeps its cues, though the server is busy" {
+  with_slow_server(() => {
+    lease_end = Clock.now() + 60s
+    stand = connect_stand()
+    sleep_until(lease_end - 1s)
+    _other = keep_busy(lease_end - 100ms)
+    packet = page_at(lease_end + 50ms, 1)
+    send(stand, packet)
+    sleep_until(lease_end - 50ms)
+    send(stand, register())
+    sleep_until(lease_end + 1s)
+    expect receive_all(stand) == [packet, registered()]
+    expect Log.lines.is_empty()
   })
 }
 
@@ -306,7 +335,7 @@ fn Model.act(edit self, step: Step, console: net.Socket, stands: [net.Socket]) {
     }
     :wait => {
       @now += 1
-      _ = tasks.sleep(@start + tick * @now - Clock.now())
+      sleep_until(@start + tick * @now)
     }
   }
 

@@ -242,6 +242,29 @@ test "a stand that registers again in time keeps its cues, though the server is 
   })
 }
 
+test "however busy the server is as a lease ends, a stand gets each cue that it's registered for" {
+  busy_from = 1ms * each(-400, -150, -20, 20)
+  (renews, queued_ahead) = each((false, 0), (true, 0), (true, 20))
+  with_slow_server(() => {
+    lease_end = Clock.now() + 60s
+    stand = connect_stand()
+    sleep_until(lease_end - 1s)
+    other = keep_busy(lease_end + busy_from)
+    pages = [-100, -1, 1, 100, 500].map(ms => page_at(lease_end + 1ms * ms, ms))
+    for packet in pages { send(other, packet) }
+    sleep_until(lease_end - 5ms)
+    for _ in 0..queued_ahead { send(other, wire.message("/beat")) }
+    if renews { send(stand, register()) }
+    sleep_until(lease_end + 1s)
+
+    // One that didn't renew may get more while the server is busy, but none once it has caught up.
+    received = receive_all(stand).filter(datagram => datagram != registered())
+    expect received == pages[..received.size]
+    expect if renews { received.size == 5 } else { 2 <= received.size <= 4 }
+    expect Log.lines.any(line => line.contains("didn't register again in time")) == not renews
+  })
+}
+
 // ## The server against a plain model of the rules
 
 // Time passes in ticks. A lease of 60 s lasts for the tick that it begins in, and two more.

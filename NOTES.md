@@ -31,6 +31,8 @@
 - A new cue that's due already goes out after any waiting cues that are due.
 - A waiting cue follows the server's wall clock, and notices within 100 ms if that's set. A
   registration's 60 seconds don't depend on it.
+- A busy server doesn't drop a display until it has caught up, since a renewal may be among the
+  datagrams that it hasn't read. So a silent display may get cues for longer than its 60 seconds.
 - A cue may be timed any distance ahead, and can't be withdrawn except by a restart.
 - Datagrams that the system drops because the server can't keep up are counted in the log, once a
   second and at shutdown. Which ones they were isn't known.

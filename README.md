@@ -119,10 +119,11 @@ Proved:
   their original order, with none lost or repeated. A display is sent one bundle for a cue, with the
   cue's tag and exactly the messages that it wants, unchanged and in order. Which messages it wants
   is only tested.
-- **Only while registered (5).** A registration replaces a display's addresses for 60 seconds. A
-  display is dropped once they've passed, and not before unless it unregisters. No cue goes to one
-  whose time had run out when the server last woke, and no request changes another display's
-  registration. Reading a request's verb and addresses, and wording its reply, are only tested.
+- **Only to registered displays (5).** A registration replaces a display's addresses, and no request
+  changes another display's. A display only times out once 60 seconds have passed, the cues that
+  were due by then have been sent, and every datagram that had arrived by then has been handled. So
+  a renewal that arrives in time counts, however busy the server is. That a silent display is then
+  dropped promptly is only tested, as is reading and answering requests.
 - **Within limits (6).** The waiting cues, their bytes as bundles, the displays and their addresses
   stay within their limits. That the schedule's are the numbers above is only tested.
 - No index or arithmetic in the server's own code can fail, apart from the sum that adds to the

@@ -19,7 +19,9 @@ const clock_check_interval = 100ms
 
 type Unsendable = too_large | request_in_bundle
 
-type Heard = datagram(net.Peer) | nothing | socket_failed
+// `none_unread` means that the port was seen to be empty. A wait that ends with `nothing` may not
+// have looked.
+type Heard = datagram(net.Peer) | none_unread | nothing | socket_failed
 
 type Dispatcher { socket: net.SocketId, displays: Displays, schedule: Schedule }
 
@@ -61,16 +63,22 @@ pub fn serve(socket: net.Socket) -> Bool {
     }
   }
 
-  // No cue goes to a display whose lease had run out when the wait ended.
-  claim before Dispatcher.send_cue(dispatcher, _) {
-    (after listen returned _ { Clock.monotonic called })
-      and last Clock.monotonic() returned now
-      and every _, display in dispatcher.displays.by_peer { now < display.expires }
+  // A display isn't dropped while its renewal may be unread, or a cue from its lease is unsent.
+  claim before Displays.remove_expired(now: time) { last Clock.monotonic() returned time }
+  claim before Displays.remove_expired { last listen() returned :none_unread }
+  claim before Displays.remove_expired { has_sent_due_cues() }
+  claim before Displays.remove_expired {
+    after Clock.monotonic returned _ { listen called }
   }
 
-  // Leases begin and end by the clock's own reading, so none is cut short.
+  // But no wait runs past the end of a lease, and an empty port ends those that have run out.
+  claim before listen(_, _, limit) {
+    last Dispatcher.time_to_wait() returned limit
+      and after listen returned :none_unread { Displays.remove_expired called }
+  }
+
+  // A lease begins by the clock's own reading, so none is cut short.
   claim before Displays.register(now: time) { last Clock.monotonic() returned time }
-  claim before Displays.remove_expired(now: time) { last Clock.monotonic() returned time }
 
   var dispatcher = Dispatcher {
     socket: socket.id(),
@@ -81,15 +89,15 @@ pub fn serve(socket: net.Socket) -> Bool {
   var datagram = List<u8>()
   while not is_stopping() {
     datagram.clear()
-    heard = listen(socket, edit datagram, time_to_wait(dispatcher.schedule, Clock.now()))
-
-    dispatcher.drop_silent_displays()
+    began = Clock.monotonic()
+    heard = listen(socket, edit datagram, dispatcher.time_to_wait(Clock.now(), began))
 
     // Both steps use one reading of the clock, so that a new cue can't overtake a waiting one.
     now = Clock.now()
     dispatcher.send_cues(dispatcher.schedule.take_due(now))
     match heard {
       :datagram(sender) => dispatcher.receive(sender, datagram, now)
+      :none_unread => dispatcher.drop_silent_displays(began)
       :nothing => {}
       :socket_failed => return false
     }
@@ -118,11 +126,14 @@ fn listen(socket: net.Socket, edit datagram: List<u8>, limit: Duration) -> Heard
     if received is :ok(_, sender) { result == :datagram(sender) and datagram == bytes }
   }
 
+  claim (result is :none_unread) == (Udp.receive_now returned :empty)
+
   // A wait of 0s would be canceled before it had looked at the port.
   if limit == 0s {
     return match Udp.receive_now(socket, edit datagram, receive_limit) {
       :ok(_, sender) => :datagram(sender)
-      :empty | :refused => :nothing
+      :empty => :none_unread
+      :refused => :nothing
       :closed => :socket_failed
     }
   }
@@ -137,18 +148,29 @@ fn listen(socket: net.Socket, edit datagram: List<u8>, limit: Duration) -> Heard
 // Gives the other tasks a turn, and returns whether one of them has canceled this one.
 fn is_stopping() -> Bool { not tasks.yield_now() }
 
-fn time_to_wait(schedule: Schedule, now: Moment) -> Duration {
+fn Dispatcher.time_to_wait(self, now: Moment, monotonic: MonotonicTime) -> Duration {
   // A wait never runs past a cue's time, or for long enough to miss that the clock was set.
-  claim every cue in schedule.waiting {
+  claim every cue in @schedule.waiting {
     result <= 100ms and (result == 0s or now + result <= cue.time.moment())
   }
 
-  next = schedule.next_moment() else return forever
-  (next - now).clamp(0s, clock_check_interval)
+  // Nor does it run past the end of a lease.
+  claim every _, display in @displays.by_peer {
+    result == 0s or result <= display.expires - monotonic
+  }
+
+  var limit = forever
+  if @schedule.next_moment() is some(next) { limit = min(next - now, clock_check_interval) }
+  for _, display in @displays.by_peer { limit = min(limit, display.expires - monotonic) }
+  max(limit, 0s)
 }
 
-fn Dispatcher.drop_silent_displays(edit self) {
-  for peer in @displays.remove_expired(Clock.monotonic()) {
+// All that had arrived by `heard_until` has been handled, including any renewals.
+fn Dispatcher.drop_silent_displays(edit self, heard_until: MonotonicTime) {
+  claim every _, display in @displays.by_peer { heard_until < display.expires }
+  claim identical(@schedule, old @schedule)
+
+  for peer in @displays.remove_expired(heard_until) {
     Log.line("dropped the display at {name_of(peer)}, which didn't register again in time")
   }
 }

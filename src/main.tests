@@ -250,6 +250,14 @@ test "no part of a refused packet goes out, and the log says why" {
   })
 }
 
+test "the log shows which tag was earlier, even by less than a microsecond" {
+  with_server(() => {
+    since = checkpoint()
+    cue(bundle(0xeee8_5d37_8000_1000, [bundle(0xeee8_5d37_8000_0800, [page(1)])]))
+    expect since.was_logged("their tags are 0xeee85d3780000800 and 0xeee85d3780001000")
+  })
+}
+
 test "consoles that send at once each get their bundle through whole" {
   with_server(() => {
     register("violin", ["/page"])

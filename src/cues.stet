@@ -10,6 +10,12 @@ pub fn Cue.size(self) -> i128 { packet.bundle_size(@messages) }
 
 pub data RunsBackward { enclosing: TimeTag, nested: TimeTag }
 
+// Times are only shown to the microsecond, so it takes the tags to tell two close ones apart.
+pub fn RunsBackward.reason(self) -> LogLine {
+  tags: LogLine = "their tags are 0x{u64(@nested).hex(16)} and 0x{u64(@enclosing).hex(16)}"
+  "a nested bundle ({@nested}) is timed earlier than the bundle enclosing it ({@enclosing}); {tags}"
+}
+
 data TimedMessage { time: TimeTag, message: Message }
 
 // Returns the packet's cues, earliest first. A message outside any bundle is immediate.

@@ -195,8 +195,7 @@ fn Dispatcher.receive(edit self, sender: net.Peer, datagram: [u8], now: Moment) 
     reason: LogLine = match e {
       Malformed(malformed) => malformed.reason
       UnknownRequest(_) => "it isn't a request that the server knows"
-      RunsBackward { enclosing, nested } =>
-        "a nested bundle ({nested}) is timed earlier than the bundle enclosing it ({enclosing})"
+      RunsBackward(backward) => backward.reason()
       Unsendable(:too_large) => "as a bundle it wouldn't fit in a datagram"
       Unsendable(:request_in_bundle) => "a request to the server can't be in a bundle"
       Full(_) => "too many cues are waiting"

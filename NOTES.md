@@ -9,6 +9,14 @@
   nested. Those with different tags go out separately, the earliest tag first.
 - **Who may send cues or register?** The spec doesn't say, and OSC has no sign-in. Anyone who can
   reach the port may do both.
+- **Should there be a limit on how far ahead a cue is timed?** There's none. So five packets from a
+  stranger, or a console whose clock is a year fast, can fill the schedule, and then every cue that
+  has to wait is refused until a restart. A limit of a day would catch the wrong clock.
+- **Should an immediate cue overtake a backlog?** We say no, so that a stand gets its cues in order.
+  But then a "stop" waits for every cue that's due, which took 2 s with 5,000 cues for 256 stands.
+- **May one slow send hold up the other stands?** It does, for up to 10 s, since they share a socket
+  and are sent to in turn. On a real network, cues for stands that were just switched off might
+  fill that socket's buffer. Loopback can't show this, so try it in the hall.
 - **What about dates from 7 February 2036?** OSC 1.0's time tags end there. A tag is always read as
   a time since 1900, so one that has wrapped around counts as overdue.
 - **Should cues that are due together be spaced out for a stand?** We say no, since the spec wants
@@ -37,7 +45,7 @@
 - Datagrams that the system drops because the server can't keep up are counted in the log, once a
   second and at shutdown. Which ones they were isn't known.
 - A shutdown may cut a backlog short, between two cues. The log says how many due cues weren't sent,
-  as well as how many were still waiting.
+  as well as how many were still waiting. Datagrams that hadn't been read yet aren't counted.
 - The console gets no reply, even when its packet is refused.
 - One malformed message refuses its whole packet. A message with no arguments needs no type tags.
 - Addresses that begin with `/dispatcher/` are the server's. No display can register one, a bundle

@@ -56,8 +56,8 @@ of its addresses. A message that was sent outside a bundle is immediate.
 A packet whose cues can't all wait is refused whole. Cues that are due already need no room.
 
 On loopback, cues arrived 0.2 to 1.3 ms after their time. With every limit on displays reached, the
-slowest packet that we could devise took 0.4 to 0.7 s, and cues that fall due meanwhile wait for it.
-A schedule full of the smallest messages took 135 MB.
+slowest packet that we could devise took 0.9 to 1.3 s, and cues that fall due meanwhile wait for it.
+It held 2,338 overdue cues for every display. A schedule full of the smallest messages took 200 MB.
 
 ## How fast a console may send
 
@@ -90,8 +90,8 @@ These are left out:
 
 ## What's proved, and what's tested
 
-The numbers are those of the rules in NOTES.md. To "send" is to hand a datagram to the system, since
-no proof reaches the network or a stand.
+The numbers are those of the rules in NOTES.md. To "send" is to ask the system to send a datagram,
+since no proof reaches the network or a stand.
 
 Proved:
 - **Never early (1).** The server only starts to send a cue if its latest reading of the clock had
@@ -103,7 +103,8 @@ Proved:
 - **None lost or repeated (2).** Each datagram that's read is handled. The schedule loses and
   repeats no cue, and keeps those with the same time in the order that they arrived. However many
   cues are due together, each is sent once to every display that wants it, even if another send
-  fails. Only a shutdown cuts that short.
+  fails. Only a shutdown cuts that short. That it leaves no cue with just some of its displays is
+  only tested.
 - **Read as it was sent (3, 4).** A parsed packet has exactly the tags, the nesting, the messages
   and the order of the bytes that arrived, and each message's address is the string that it begins
   with. If its messages and its framing are valid, the parser only refuses a packet for its depth.
@@ -129,12 +130,13 @@ Proved:
 - No index or arithmetic in the server's own code can fail, apart from the sum that adds to the
   schedule's bytes. That and the stack's depth are checked at run time.
 
-Also only tested: that parsing and matching always finish, that bursts fit and their losses are
-counted, and starting and stopping. Speed and memory were measured by hand.
+Also only tested: that parsing and matching always finish, that new datagrams are still read while
+the server is behind, that bursts fit and their losses are counted, and starting and stopping. Speed
+and memory were measured by hand.
 
 - src/main.tests runs the real `main` on a simulated network and clock.
-- src/dispatcher.tests runs the loop under unbroken traffic and socket failures, and compares it
-  with a plain model on generated registrations, packets and waits.
+- src/dispatcher.tests runs the loop under unbroken traffic, slow sends and socket failures, and
+  compares it with a plain model on generated registrations, packets and waits.
 - src/osc/pattern.tests compares pattern matching with a slow matcher.
 - test/largest.py runs the built server at each limit, with real sockets, bursts and damaged
   packets.

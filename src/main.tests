@@ -258,6 +258,17 @@ test "the log shows which tag was earlier, even by less than a microsecond" {
   })
 }
 
+test "a cue that's a year ahead is refused, and doesn't wait" {
+  with_server(() => {
+    register("violin", ["/page"])
+    since = checkpoint()
+    cue(bundle(tag_in(24h * 365), [page(2)]))
+    expect since.was_logged("more than 24 hours ahead")
+    send_sigterm()
+    expect since.was_logged("stopping; cues still waiting: 0")
+  })
+}
+
 test "consoles that send at once each get their bundle through whole" {
   with_server(() => {
     register("violin", ["/page"])

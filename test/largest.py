@@ -154,6 +154,23 @@ def a_full_schedule_refuses_only_what_would_wait():
         assert logged("cues still waiting: %d\n" % count) == 1
 
 
+def a_wrong_date_does_not_fill_the_schedule():
+    page = message("/page")
+    year = 365 * 24 * 3600
+    with server() as console:
+        stand = display("/page")
+        # A packet has room for 1,819 of these.
+        cues = [bundle(tag_in(year + i), [page]) for i in range(10_000)]
+        for start in range(0, len(cues), 1819):
+            send(console, bundle(IMMEDIATELY, cues[start:start + 1819]))
+        correct = bundle(tag_in(0.5), [page])
+        send(console, correct)
+        assert logged("too many cues are waiting") == 0
+        assert stand.recv(65536) == correct
+    assert logged("more than 24 hours ahead") == 6
+    assert logged("cues still waiting: 0\n") == 1
+
+
 def a_burst_that_fits_the_buffer_all_arrives():
     # The stand asks for the same buffer as the server. Linux reports twice what it allows, so this
     # is 8,192 cues if net.core.rmem_max is 4 MiB, and 416 if it's 212,992.
@@ -214,6 +231,7 @@ def damaged_packets_do_no_harm():
 cues_are_on_time()
 every_display_gets_the_largest_packets()
 a_full_schedule_refuses_only_what_would_wait()
+a_wrong_date_does_not_fill_the_schedule()
 a_burst_that_fits_the_buffer_all_arrives()
 the_log_counts_what_a_burst_loses()
 damaged_packets_do_no_harm()

@@ -191,6 +191,11 @@ fn Dispatcher.receive(edit self, sender: net.Peer, datagram: [u8], now: Moment) 
     if packet.encodes(datagram, sent) { Dispatcher.accept called or packet.read failed :too_deep }
   }
 
+  // Whatever arrives, it takes up no room in the schedule for more than a day.
+  claim every cue in @schedule.waiting {
+    (old @schedule.waiting).has(cue) or cue.time.has_come(now + 24h)
+  }
+
   @accept(sender, packet.read(datagram), now) catch e {
     reason: LogLine = match e {
       Malformed(malformed) => malformed.reason

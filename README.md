@@ -49,11 +49,17 @@ of its addresses. A message that was sent outside a bundle is immediate.
 | What | At most |
 |-|-|
 | Waiting cues (a packet has one for each time that its messages are due) | 10,000, and 16 MiB in all |
+| How far a cue is timed ahead of the server's clock | 24 hours |
 | Displays | 256, each with 16 addresses of 120 bytes |
 | A cue, as a bundle | 65,507 bytes |
 | Levels in a packet, counting its messages | 64 |
 
 A packet whose cues can't all wait is refused whole. Cues that are due already need no room.
+
+A packet with any cue that's more than 24 hours ahead is refused whole too. The log gives the time
+of its latest cue and the server's own, to show which clock is wrong. **A console's clock that's
+fast by less isn't caught:** its cues are held until the server's clock reaches them, and can still
+fill the schedule meanwhile.
 
 On loopback, cues arrived 0.2 to 1.3 ms after their time. With every limit on displays reached, the
 slowest packet that we could devise took 0.9 to 1.3 s, and cues that fall due meanwhile wait for it.
@@ -114,8 +120,11 @@ Proved:
   neither the waiting cues nor the displays, and writes a line to the log. That the line gives the
   right reason is only tested.
 - **Otherwise accepted.** A parsed packet of cues is only refused for backward timing, a cue that's
-  too large for a datagram, a `/dispatcher/` address in a bundle, or a full schedule. If it isn't,
-  its due cues are sent at once, and the others wait.
+  too large for a datagram, a `/dispatcher/` address in a bundle, a cue that's too far ahead, or a
+  full schedule. If it isn't, its due cues are sent at once, and the others wait.
+- **At most a day ahead (7).** A packet of cues is refused if any of them is more than 24 hours after
+  the server's latest reading of the clock, and no other packet is refused as too far ahead. The
+  comparison is exact. The words and the two times in the log are only tested.
 - **Together and in order (4).** A packet's messages are grouped into one cue for each time, in
   their original order, with none lost or repeated. A display is sent one bundle for a cue, with the
   cue's tag and exactly the messages that it wants, unchanged and in order. Which messages it wants

@@ -6,7 +6,7 @@ import ./displays { Displays }
 import ./osc/message { Malformed, Message }
 import ./osc/packet { Packet }
 import ./requests { UnknownRequest, name_of }
-import ./schedule { Full, Schedule }
+import ./schedule { Full, Schedule, TooFarAhead }
 
 // No UDP datagram is larger, so none is dropped without a line in the log.
 const receive_limit = 65_535
@@ -203,6 +203,7 @@ fn Dispatcher.receive(edit self, sender: net.Peer, datagram: [u8], now: Moment) 
       RunsBackward(backward) => backward.reason()
       Unsendable(:too_large) => "as a bundle it wouldn't fit in a datagram"
       Unsendable(:request_in_bundle) => "a request to the server can't be in a bundle"
+      TooFarAhead(too_far) => too_far.reason()
       Full(_) => "too many cues are waiting"
     }
 
@@ -220,15 +221,15 @@ fn Dispatcher.accept(edit self, sender: net.Peer, packet: Packet, now: Moment) {
   claim if cues.runs_backward(packet) { fails }
   claim if fails { Udp.reply never called and identical(self, old self) }
 
-  // Cues are only refused if one of them can't be sent or they don't fit in the schedule. Otherwise
-  // those that are due go out now, and the others wait.
+  // Cues are only refused if one of them can't be sent or the schedule won't admit them. Otherwise
+  // none is more than a day ahead, those that are due go out now, and the others wait.
   claim if not is_request(packet) and cues.split(packet) returns new_cues {
     due = new_cues.filter(cue => cue.time.is_due(now))
     later = new_cues.filter(cue => not cue.time.is_due(now))
     if fails {
-      Schedule.admit failed _ or any cue in new_cues { not is_sendable(cue) }
+      Schedule.admit(_, new_cues, now) failed _ or any cue in new_cues { not is_sendable(cue) }
     } else {
-      (every cue in new_cues { is_sendable(cue) })
+      (every cue in new_cues { is_sendable(cue) and cue.time.has_come(now + 24h) })
         and Dispatcher.send_cues(_, due) returned _
         and Dispatcher.send_cues.calls.size == 1
         and is_permutation(@schedule.waiting, old @schedule.waiting + later)

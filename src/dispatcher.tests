@@ -126,6 +126,103 @@ test "a shutdown that cuts a backlog short logs how much of it wasn't sent" {
   expect Log.lines == ["stopping; cues that were due but weren't sent: 3"]
 }
 
+// ## Cues that are too far ahead
+
+// Sets the clock to a whole second, T, and gives `client` that and a stand that has registered.
+fn with_stand(client: concurrent fn(net.Socket, Moment)) {
+  with_server(() => {
+    stand = connect_stand()
+    set_clock(Moment.from_seconds(1_803_891_600))  // 2027-03-01T09:00:00Z
+    client(stand, Clock.now())
+  })
+}
+
+// This takes no time, so no lease runs out.
+fn set_clock(time: Moment) { Clock.ms += (time - Clock.now()).ms() }
+
+// Sets the clock to just before `time`, and expects `packet` then, once and no sooner.
+fn expect_at(stand: net.Socket, time: Moment, packet: [u8]) {
+  set_clock(time - 1s)
+  var datagram = List<u8>()
+  expect tasks.limit_waits(2s, () => Udp.receive(stand, edit datagram, receive_limit)) is :ok(_, _)
+  expect datagram == packet and Clock.now() == time
+  expect receive_all(stand).is_empty()
+}
+
+fn page(number: Int) -> List<u8> { wire.message("/page", ["{number}"]) }
+
+fn logged_only(words: Str) -> Bool { Log.lines.size == 1 and Log.lines[0].contains(words) }
+
+test "one line gives the time of a packet's latest cue, and the server's own" {
+  with_stand((stand, start) => {
+    cues = [page_at(start + 24h * 365, 2), page_at(start + 48h, 3)]
+    send(stand, wire.bundle(1, cues))
+    expect receive_all(stand).is_empty()
+    expect logged_only(
+      "its latest cue (2028-02-29T09:00:00.000Z) is more than 24 hours ahead of the server's clock (2027-03-01T09:00:00.000Z)"
+    )
+  })
+
+  expect Log.lines[1..] == ["stopping; cues still waiting: 0"]
+}
+
+test "a cue exactly 24 hours ahead is accepted, and one that's a unit of the tag later isn't" {
+  with_stand((stand, start) => {
+    send(stand, page_at(start + 24h, 2))
+    send(stand, wire.bundle(wire.tag_at(start + 24h) + 1, [page(3)]))
+    expect receive_all(stand).is_empty()
+    expect logged_only("(2027-03-02T09:00:00.000001Z) is more than 24 hours ahead")
+    expect_at(stand, start + 24h, page_at(start + 24h, 2))
+  })
+}
+
+test "a cue that's too far ahead takes its packet's immediate, overdue and nearer cues with it" {
+  with_stand((stand, start) => {
+    nearer = [page(1), page_at(start - 1h, 0), page_at(start + 1s, 2)]
+    send(stand, wire.bundle(1, nearer + [page_at(start + 25h, 3)]))
+    sleep_until(start + 2s)
+    set_clock(start + 26h)
+    _ = tasks.sleep(1s)
+    expect receive_all(stand).is_empty() and logged_only("more than 24 hours ahead")
+  })
+}
+
+test "a bundle with no message anywhere in it is never too far ahead" {
+  with_stand((stand, start) => {
+    inside: List<List<u8>> = if each(false, true) { [wire.bundle(u64.max_value(), [])] } else { [] }
+    far = wire.bundle(wire.tag_at(start + 25h), inside)
+    send(stand, wire.bundle(1, [page(1), page_at(start + 1s, 2), far]))
+    expect receive_all(stand) == [wire.bundle(1, [page(1)])]
+    expect_at(stand, start + 1s, page_at(start + 1s, 2))
+    expect Log.lines.is_empty()
+  })
+}
+
+test "a packet that's too far ahead is logged for a fault of its own, if it has one" {
+  with_stand((stand, start) => {
+    (bad, reason) = each(
+      (page_at(start + 47h, 2), "is timed earlier than the bundle enclosing it"),
+      (register(), "can't be in a bundle"),
+    )
+
+    send(stand, wire.bundle(wire.tag_at(start + 48h), [page(1), bad]))
+    expect receive_all(stand).is_empty() and logged_only(reason)
+    expect not Log.lines[0].contains("24 hours")
+  })
+}
+
+test "a waiting cue is kept when the clock is set back, though a new one for its time is refused" {
+  with_stand((stand, start) => {
+    send(stand, page_at(start + 23h, 2))
+    expect receive_all(stand).is_empty()
+    set_clock(start - each(2h, 24h * 365))
+    send(stand, page_at(start + 23h, 3))
+    _ = tasks.sleep(1s)
+    expect logged_only("more than 24 hours ahead")
+    expect_at(stand, start + 23h, page_at(start + 23h, 2))
+  })
+}
+
 // ## A network that takes time to send
 
 const send_time = 2ms

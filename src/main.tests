@@ -239,6 +239,7 @@ test "no part of a refused packet goes out, and the log says why" {
     for (bad, reason) in [
       (bundle(tag_in(3s), [bundle(tag_in(2s), [page(3)])]), "is timed earlier than the bundle"),
       (bundle(tag_in(3s), [bundle(1, [page(3)])]), "a nested bundle (immediately) is timed"),
+      (bundle(tag_in(25h), [page(3)]), "more than 24 hours ahead"),
       (message("page"), "a message's address isn't valid"),
       (message("/dispatcher/register", ["/page"]), "can't be in a bundle"),
     ] {

@@ -2,9 +2,18 @@
 import ./cues { Cue }
 import ./osc/time_tag { TimeTag }
 
+// No rehearsal needs a cue held for longer, so one that's further ahead comes from a wrong clock.
+const max_wait = 24h
+
 pub data Limits { cues: Size = 10_000, bytes: Size = 16 << 20 }
 
 pub data Full {}
+
+pub data TooFarAhead { latest: TimeTag, now: Moment }
+
+pub fn TooFarAhead.reason(self) -> LogLine {
+  "its latest cue ({@latest}) is more than 24 hours ahead of the server's clock ({@now})"
+}
 
 pub type Schedule { limits: Limits, pub readonly waiting: List<Cue> = [], bytes: Size = 0 }
   claim every i in 0..@waiting.size, j in 0..i { @waiting[j].time <= @waiting[i].time }
@@ -15,10 +24,13 @@ pub fn new(limits: Limits = Limits {}) -> Schedule { Schedule { limits } }
 
 // Takes all of a packet's cues, or none of them. Returns those that are due already, which need no
 // room, and holds the rest.
-pub fn Schedule.admit(edit self, cues: [Cue], now: Moment) -> List<Cue> fails Full {
+pub fn Schedule.admit(edit self, cues: [Cue], now: Moment) -> List<Cue> fails TooFarAhead | Full {
   spec to_hold = cues.filter(cue => not cue.time.is_due(now))
   spec wanted = old @waiting + to_hold
-  claim fails == (wanted.size > @limits.cues or wanted.sum(cue => cue.size()) > @limits.bytes)
+  spec is_too_far = any cue in cues { not cue.time.has_come(now + 24h) }
+  claim (fails TooFarAhead) == is_too_far
+  claim fails
+    == (is_too_far or wanted.size > @limits.cues or wanted.sum(cue => cue.size()) > @limits.bytes)
   claim if fails { identical(self, old self) }
   claim if succeeds {
     result == cues.filter(cue => cue.time.is_due(now)) and is_permutation(@waiting, wanted)
@@ -26,6 +38,10 @@ pub fn Schedule.admit(edit self, cues: [Cue], now: Moment) -> List<Cue> fails Fu
 
   // Cues with the same time stay in the order that they arrived.
   claim if succeeds { keeps_ties_in_order(@waiting, wanted) }
+
+  if cues.map(cue => cue.time).max() is some(latest) and not latest.is_due(now + max_wait) {
+    fail TooFarAhead { latest, now }
+  }
 
   later = cues.filter(cue => not cue.time.is_due(now))
   bytes = i128(@bytes) + later.sum(cue => cue.size())

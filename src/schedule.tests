@@ -34,6 +34,16 @@ test "a packet that doesn't all fit is refused whole, but a due cue needs no roo
   expect schedule.admit([cue_at(12, "d")], at(10)).is_empty()
 }
 
+test "a packet is refused for its latest cue, wherever that is, even if the schedule is full too" {
+  var schedule = new(Limits { cues: each(1, 10) })
+  _ = schedule.admit([cue_at(10, "a")], at(5))
+  latest = cue_at(90_001, "b")
+  var cues: List<Cue> = [cue_at(1, "c"), cue_at(11, "d"), cue_at(90_000, "e")]
+  cues.insert(each(0..=3), latest)
+  expect schedule.admit(cues, at(5)) fails TooFarAhead { latest: latest.time, now: at(5) }
+  expect schedule.waiting == [cue_at(10, "a")]
+}
+
 type Second = Int where 0 <= it <= 5
 type Step = arrive(time: Second, now: Second) | tick(now: Second)
 

@@ -148,9 +148,10 @@ def a_full_schedule_refuses_only_what_would_wait():
             for elements in packets:
                 send(console, bundle(tag_in(1800), elements))
             send(console, bundle(IMMEDIATELY, [message("/page", "no"), bundle(tag_in(60), [page])]))
+            send(console, bundle(tag_in(25 * 3600), [page]))
             send(console, page)
             assert stand.recv(65536) == bundle(IMMEDIATELY, [page])
-        assert logged("too many cues are waiting") == 1
+        assert logged("too many cues are waiting") == logged("more than 24 hours ahead") == 1
         assert logged("cues still waiting: %d\n" % count) == 1
 
 

@@ -126,9 +126,9 @@ Proved:
   the server's latest reading of the clock, and no other packet is refused as too far ahead. The
   comparison is exact. The words and the two times in the log are only tested.
 - **Together and in order (4).** A packet's messages are grouped into one cue for each time, in
-  their original order, with none lost or repeated. A display is sent one bundle for a cue, with the
-  cue's tag and exactly the messages that it wants, unchanged and in order. Which messages it wants
-  is only tested.
+  their original order, with none lost or repeated. A time with no message makes no cue. A display
+  is sent one bundle for a cue, with the cue's tag and exactly the messages that it wants, unchanged
+  and in order. Which messages it wants is only tested.
 - **Only to registered displays (5).** A registration replaces a display's addresses, and no request
   changes another display's. A display only times out once 60 seconds have passed, the cues that
   were due by then have been sent, and every datagram that had arrived by then has been handled. So

@@ -74,13 +74,15 @@ spec fn timed_messages(packet: Packet, enclosing: TimeTag) -> [TimedMessage] {
   }
 }
 
-// There's one cue for each time, in rising order, and it has all of that time's messages in order.
+// There's one cue for each time that has a message, and no other. They're in rising order, and each
+// has all of its time's messages in order.
 spec fn are_cues_of(cues: [Cue], timed: [TimedMessage]) -> Bool {
   (every i in 1..cues.size { cues[i - 1].time < cues[i].time })
     and (every each in timed {
       any cue in cues { cue.time == each.time }
     })
     and every cue in cues {
-      cue.messages == timed.filter(each => each.time == cue.time).map(each => each.message)
+      not cue.messages.is_empty()
+        and cue.messages == timed.filter(each => each.time == cue.time).map(each => each.message)
     }
 }

@@ -312,6 +312,35 @@ test "at any pace, the port is read once the cues that were due when a datagram 
   })
 }
 
+// Gives another stand a passage whose cues fall due twice as fast as they can be sent, and returns
+// once the server is behind on it. It has no time to wait for the next 100 ms and more.
+fn fall_behind(other: net.Socket) -> List<List<u8>> {
+  send(other, wire.message("/dispatcher/register", ["/beat"]))
+  expect receive_all(other) == [registered()]
+  start = Clock.now() + 1s
+  passage = List.filled_by(200, i => {
+    wire.bundle(wire.tag_at(start + send_time / 2 * i), [wire.message("/beat", ["{i}"])])
+  })
+
+  for packet in passage { send(other, packet) }
+  sleep_until(start + 10ms)
+  passage
+}
+
+test "a server that's behind still reads the largest cue" {
+  with_slow_server(() => {
+    (stand, other, console) = (connect_stand(), connect(), connect())
+    passage = fall_behind(other)
+    largest = wire.bundle(1, [wire.message("/page", ["x".repeat(65_471)])])
+    send(console, largest)
+    expect receive_all(other) == passage
+    expect receive_all(stand) == [largest] and Log.lines.is_empty()
+
+    // It was read when there was no time to wait.
+    expect Udp.receive_now returned :ok(65_504, _)
+  })
+}
+
 // Has the server spend 200 ms on cues for another stand, from `time` on.
 fn keep_busy(time: Moment) -> net.Socket {
   other = connect()

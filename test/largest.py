@@ -137,6 +137,25 @@ def every_display_gets_the_largest_packets():
     assert logged("wouldn't fit in a datagram") == 1
 
 
+def a_server_that_is_behind_reads_the_largest_cue():
+    with server() as console:
+        others = [display("/beat") for _ in range(255)]
+        stand = display("/violin/page")
+        start = tag_in(1)
+        # A cue falls due every 0.1 ms, and takes several times as long to send to 255 stands.
+        beats = [bundle(start + (i << 32) // 10_000, [message("/beat")]) for i in range(2000)]
+        for half in beats[:1000], beats[1000:]:
+            send(console, bundle(IMMEDIATELY, half))
+        assert others[0].recv(65536) == beats[0]
+        largest = bundle(IMMEDIATELY, [message("/violin/page", "x" * 65463)])
+        assert len(largest) == 65_504
+        send(console, largest)
+        send(console, message("/violin/page"))
+        assert stand.recv(65536) == largest
+        assert stand.recv(65536) == bundle(IMMEDIATELY, [message("/violin/page")])
+        assert logged("refused") == logged("/violin/page") == lost() == 0
+
+
 def a_full_schedule_refuses_only_what_would_wait():
     page = message("/page")
     most_cues = [[bundle(tag_in(3600 - n - i / 1000), [page]) for i in range(1000)]
@@ -231,6 +250,7 @@ def damaged_packets_do_no_harm():
 
 cues_are_on_time()
 every_display_gets_the_largest_packets()
+a_server_that_is_behind_reads_the_largest_cue()
 a_full_schedule_refuses_only_what_would_wait()
 a_wrong_date_does_not_fill_the_schedule()
 a_burst_that_fits_the_buffer_all_arrives()

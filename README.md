@@ -106,11 +106,11 @@ Proved:
   clock and sends all the waiting cues that are due, earliest first. Only then does it handle the
   datagram, so a new cue can't overtake them. The time limit that it works out for a wait never runs
   past a waiting cue's time. That it really wakes then is only tested.
-- **None lost or repeated (2).** Each datagram that's read is handled. The schedule loses and
-  repeats no cue, and keeps those with the same time in the order that they arrived. However many
-  cues are due together, each is sent once to every display that wants it, even if another send
-  fails. Only a shutdown cuts that short. That it leaves no cue with just some of its displays is
-  only tested.
+- **None lost or repeated (2).** Every read of the port has room for the largest datagram, even when
+  the server is behind, and each datagram that's read is handled. The schedule loses and repeats no
+  cue, and keeps those with the same time in the order that they arrived. However many cues are due
+  together, each is sent once to every display that wants it, even if another send fails. Only a
+  shutdown cuts that short. That it leaves no cue with just some of its displays is only tested.
 - **Read as it was sent (3, 4).** A parsed packet has exactly the tags, the nesting, the messages
   and the order of the bytes that arrived, and each message's address is the string that it begins
   with. If its messages and its framing are valid, the parser only refuses a packet for its depth.

@@ -128,6 +128,10 @@ fn listen(socket: net.Socket, edit datagram: List<u8>, limit: Duration) -> Heard
 
   claim (result is :none_unread) == (Udp.receive_now returned :empty)
 
+  // A read silently drops a datagram that it has no room for, so each has room for any.
+  claim before Udp.receive(_, _, max_bytes) { max_bytes >= 65_535 }
+  claim before Udp.receive_now(_, _, max_bytes) { max_bytes >= 65_535 }
+
   // A wait of 0s would be canceled before it had looked at the port.
   if limit == 0s {
     return match Udp.receive_now(socket, edit datagram, receive_limit) {

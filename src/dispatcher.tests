@@ -341,6 +341,17 @@ test "a server that's behind still reads the largest cue" {
   })
 }
 
+test "the network's report of an undelivered datagram doesn't stop a server that's behind" {
+  with_slow_server(() => {
+    other = connect()
+    passage = fall_behind(other)
+    Udp.receive_now.answer_next(:refused)
+    expect receive_all(other) == passage
+    expect Udp.receive_now returned :refused
+    _ = connect_stand()
+  })
+}
+
 // Has the server spend 200 ms on cues for another stand, from `time` on.
 fn keep_busy(time: Moment) -> net.Socket {
   other = connect()

@@ -134,6 +134,9 @@ Proved:
   were due by then have been sent, and every datagram that had arrived by then has been handled. So
   a renewal that arrives in time counts, however busy the server is. That a silent display is then
   dropped promptly is only tested, as is reading and answering requests.
+- **Not stopped by the network (6).** The loop only ends for a shutdown, or because a read says that
+  the socket is closed or the call broke. No datagram ends it, and nor does the network's report of
+  an undelivered one, even when the server is behind.
 - **Within limits (6).** The waiting cues, their bytes as bundles, the displays and their addresses
   stay within their limits. That the schedule's are the numbers above is only tested.
 - No index or arithmetic in the server's own code can fail, apart from the sum that adds to the

@@ -80,6 +80,13 @@ pub fn serve(socket: net.Socket) -> Bool {
   // A lease begins by the clock's own reading, so none is cut short.
   claim before Displays.register(now: time) { last Clock.monotonic() returned time }
 
+  // Nothing ends the loop but a shutdown or a failed socket.
+  claim if result {
+    last is_stopping() returned true
+  } else {
+    last listen() returned :socket_failed
+  }
+
   var dispatcher = Dispatcher {
     socket: socket.id(),
     displays: displays.new(),
@@ -127,6 +134,12 @@ fn listen(socket: net.Socket, edit datagram: List<u8>, limit: Duration) -> Heard
   }
 
   claim (result is :none_unread) == (Udp.receive_now returned :empty)
+
+  // Only a broken socket counts as failed, and not anything that the network delivers or reports.
+  claim (result is :socket_failed)
+    == (Udp.receive_now returned :closed
+      or Udp.receive returned :closed
+      or Udp.receive returned :malformed)
 
   // A read silently drops a datagram that it has no room for, so each has room for any.
   claim before Udp.receive(_, _, max_bytes) { max_bytes >= 65_535 }

@@ -61,6 +61,10 @@ of its latest cue and the server's own, to show which clock is wrong. **A consol
 fast by less isn't caught:** its cues are held until the server's clock reaches them, and can still
 fill the schedule meanwhile.
 
+**A blocked send holds up every stand, for up to 10 seconds each time,** since they share a socket
+and are sent to in turn. Cues for stands that were just switched off might cause that, by filling
+the socket's buffer. Loopback can't show it, and it's untried on a real network.
+
 On loopback, cues arrived 0.2 to 1.3 ms after their time. With every limit on displays reached, the
 slowest packet that we could devise took 0.9 to 1.3 s, and cues that fall due meanwhile wait for it.
 It held 2,338 overdue cues for every display. A schedule full of the smallest messages took 200 MB.
@@ -147,8 +151,9 @@ the server is behind, that bursts fit and their losses are counted, and starting
 and memory were measured by hand.
 
 - src/main.tests runs the real `main` on a simulated network and clock.
-- src/dispatcher.tests runs the loop under unbroken traffic, slow sends and socket failures, and
-  compares it with a plain model on generated registrations, packets and waits.
+- src/dispatcher.tests runs the loop under unbroken traffic, slow or blocked sends, socket failures
+  and a clock that's set, and compares it with a plain model on generated registrations, packets and
+  waits.
 - src/osc/pattern.tests compares pattern matching with a slow matcher.
 - test/largest.py runs the built server at each limit, with real sockets, bursts and damaged
   packets.

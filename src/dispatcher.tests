@@ -80,6 +80,19 @@ test "cues that are a millisecond apart each go out in their own millisecond" {
   })
 }
 
+test "cues that are due together aren't spaced out" {
+  with_server(() => {
+    stand = connect_stand()
+    due = Clock.now() + 1s
+    for i in 0..200 { send(stand, page_at(due, i)) }
+    for i in 0..200 {
+      var datagram = List<u8>()
+      expect Udp.receive(stand, edit datagram, receive_limit) is :ok(_, _)
+      expect datagram == page_at(due, i) and Clock.now() == due
+    }
+  })
+}
+
 test "a send that fails is logged, and the other displays and later cues still go out" {
   with_server(() => {
     (violin, horn) = (connect_stand(), connect_stand())
@@ -195,6 +208,15 @@ test "a bundle with no message anywhere in it is never too far ahead" {
     expect receive_all(stand) == [wire.bundle(1, [page(1)])]
     expect_at(stand, start + 1s, page_at(start + 1s, 2))
     expect Log.lines.is_empty()
+  })
+}
+
+test "a tag that has wrapped around in 2036 is overdue, and not too far ahead" {
+  with_stand((stand, _) => {
+    set_clock(Moment.from_seconds(2_085_978_495))  // the last second that has a tag
+    packet = wire.bundle(60 << 32, [page(1)])      // a minute after the wrap
+    send(stand, packet)
+    expect receive_all(stand) == [packet]
   })
 }
 
@@ -400,6 +422,44 @@ test "however busy the server is as a lease ends, a stand gets each cue that it'
     expect if renews { received.size == 5 } else { 2 <= received.size <= 4 }
     expect Log.lines.any(line => line.contains("didn't register again in time")) == not renews
   })
+}
+
+// ## A network that blocks
+
+data BlockedUdp {}
+
+BlockedUdp is Udp {
+  fn reply(self, socket: net.Socket, to: net.Peer, bytes: [u8]) -> Udp.reply {
+    if bytes.contains("/off") { _ = tasks.sleep(1h) }
+    Udp.reply(socket, to, bytes)
+  }
+
+  forward listen, connect, connect_public, write, write_all, send, send_public
+  forward receive, receive_now, reply_all, close
+}
+
+test "each blocked send holds up the other stands for at most 10 s, and is logged" {
+  Network.set_faults(fake_net.no_faults)
+  socket = net.listen_udp("127.0.0.1", 9000)
+  blocked = each(1, 2)
+  tasks.cancel_when(
+    () => {
+      for _ in 0..blocked {
+        send(connect(), wire.message("/dispatcher/register", ["/off"]))
+      }
+
+      stand = connect_stand()
+      start = Clock.now()
+      send(stand, wire.bundle(1, [wire.message("/off"), page(1)]))
+      var datagram = List<u8>()
+      expect Udp.receive(stand, edit datagram, receive_limit) is :ok(_, _)
+      expect datagram == wire.bundle(1, [page(1)]) and Clock.now() <= start + 10s * blocked
+      expect Log.lines.count(line => line.starts_with("couldn't send to")) == blocked
+    },
+    () => {
+      with Udp = BlockedUdp {} { _ = serve(socket) }
+    },
+  )
 }
 
 // ## The server against a plain model of the rules

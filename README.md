@@ -126,9 +126,9 @@ Proved:
 - **Otherwise accepted.** A parsed packet of cues is only refused for backward timing, a cue that's
   too large for a datagram, a `/dispatcher/` address in a bundle, a cue that's too far ahead, or a
   full schedule. If it isn't, its due cues are sent at once, and the others wait.
-- **At most a day ahead (7).** A packet of cues is refused if any of them is more than 24 hours after
-  the server's latest reading of the clock, and no other packet is refused as too far ahead. The
-  comparison is exact. The words and the two times in the log are only tested.
+- **At most a day ahead (7).** A packet is refused if any of its cues is more than 24 hours after
+  the clock's reading as it was taken from the port. The schedule refuses no other as too far ahead,
+  and the comparison is exact. The words and the two times in the log are only tested.
 - **Together and in order (4).** A packet's messages are grouped into one cue for each time, in
   their original order, with none lost or repeated. A time with no message makes no cue. A display
   is sent one bundle for a cue, with the cue's tag and exactly the messages that it wants, unchanged

@@ -208,7 +208,7 @@ fn Dispatcher.receive(edit self, sender: net.Peer, datagram: [u8], now: Moment) 
     if packet.encodes(datagram, sent) { Dispatcher.accept called or packet.read failed :too_deep }
   }
 
-  // Whatever arrives, it takes up no room in the schedule for more than a day.
+  // Whatever arrives, no room in the schedule goes to a cue that's more than a day ahead.
   claim every cue in @schedule.waiting {
     (old @schedule.waiting).has(cue) or cue.time.has_come(now + 24h)
   }

@@ -5,8 +5,9 @@ None.
 
 ## Rules that must always hold
 1. No cue reaches my stand before its time.
-2. A cue goes out as soon as it's due, and at once if it's overdue or immediate. None is lost in the
-   server, or sent twice. A server that's behind still reads the largest packets.
+2. Unless it's withdrawn first, a cue goes out as soon as it's due, and at once if it's overdue or
+   immediate. None is lost in the server, or sent twice. A server that's behind still reads the
+   largest packets.
 3. If a nested bundle is timed before the one around it, no stand gets any of that packet, and the
    log says why. The same goes for a packet that's refused for any other reason.
 4. The messages of one bundle reach my stand together, unchanged and in their original order.
@@ -16,6 +17,11 @@ None.
 7. No cue is accepted more than 24 hours before its time, and no other cue is refused for being too
    far ahead. No stand gets any part of a packet that's refused for that, and the waiting cues stay
    as they were.
+8. A withdrawn cue never reaches any stand, a cue that has reached one is never withdrawn from the
+   others, and the reply counts exactly the cues that were withdrawn.
+9. Withdrawing or replacing a passage leaves none of its old cues waiting, and leaves every other
+   cue with its time and its order.
+10. A replacement happens whole or not at all.
 
 ## Other rules
 - An immediate bundle inside a timed one is earlier, so its packet is refused, even if the timed one
@@ -36,21 +42,27 @@ None.
   registration's 60 seconds don't depend on it.
 - A busy server doesn't drop a display until it has caught up, since a renewal may be among the
   datagrams that it hasn't read. So a silent display may get cues for longer than its 60 seconds.
-- A waiting cue is kept however far the clock is set back, and can't be withdrawn except by a
-  restart.
+- A waiting cue is kept however far the clock is set back, unless it's withdrawn.
+- A cue that falls due after the server has taken a withdrawal or a replacement from the port, while
+  it's still sending a backlog, is withdrawn.
 - The 24 hours count from the clock's reading as the server takes the packet from the port, before
   it sends any cues that are due. A bundle with no message anywhere in it is never too far ahead.
 - A packet that's too far ahead gets one line in the log, with the words "more than 24 hours ahead",
   the time of its latest cue, and that reading of the clock.
-- The log gives one reason for a refusal. A fault in the packet itself, such as backward timing or
-  a `/dispatcher/` address in a bundle, comes first, then being too far ahead, then a full schedule.
+- The log gives one reason for a refusal. Being malformed comes first, then a bad name, then another
+  fault in the packet itself, such as backward timing or a `/dispatcher/` address in a bundle, then
+  being too far ahead, then a full schedule.
 - Datagrams that the system drops because the server can't keep up are counted in the log, once a
   second and at shutdown. Which ones they were isn't known.
 - A shutdown may cut a backlog short, between two cues. The log says how many due cues weren't sent,
   as well as how many were still waiting. Datagrams that hadn't been read yet aren't counted.
-- The console gets no reply, even when its packet is refused.
+- The reply to a packet with a heading follows those of its cues that go out at once. It counts them
+  as accepted even if no display wants them, or a shutdown cuts them short.
+- A passage's name needn't be UTF-8. A reply has its very bytes, and the log quotes and escapes any
+  name that isn't a plain word.
 - One malformed message refuses its whole packet. A message with no arguments needs no type tags.
 - Addresses that begin with `/dispatcher/` are the server's. No display can register one, a bundle
-  that holds one is refused, and an unknown one is logged and gets no reply.
+  that holds one other than as its packet's heading is refused, and an unknown one is logged and
+  gets no reply.
 - A refused registration leaves the display's earlier one as it was, and doesn't renew it.
 - In a pattern, a range may be written either way round, so `[z-a]` is `[a-z]`.

@@ -22,13 +22,13 @@ pub fn answer(
   match verb {
     "register" => displays.register(peer, addresses_in(request), now) catch Refusal(refusal) {
       Log.line("refused to register {name_of(peer)}: {refusal.reason}")
-      return message.write("{prefix}refused", refusal.name)
+      return message.write("{prefix}refused", [:string(refusal.name)])
     }
     "unregister" => displays.unregister(peer)
     else => fail UnknownRequest {}
   }
 
-  message.write("{prefix}done", verb)
+  message.write("{prefix}done", [:string(verb)])
 }
 
 fn addresses_in(request: Message) -> List<Address> {

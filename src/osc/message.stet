@@ -98,16 +98,31 @@ fn skip_padding(edit input: Cursor, field_size: Int) fails Malformed {
 // Every field takes a multiple of four bytes.
 fn padding_after(field_size: Int) -> Int { (4 - field_size.floor_mod(4)) % 4 }
 
-// Writes a message that has one string argument.
-pub fn write(address: Str, argument: Str) -> List<u8> {
+// The types of argument that the server's own messages have.
+pub type Argument = string([u8]) | int(i32)
+
+pub fn write(address: Str, arguments: [Argument]) -> List<u8> {
+  var type_tags = ",", values = List<u8>()
+  for argument in arguments {
+    match argument {
+      :string(string) => {
+        type_tags.push('s')
+        put_string(edit values, string)
+      }
+      :int(number) => {
+        type_tags.push('i')
+        values.put_be32(u32.wrap(number))  // two's complement
+      }
+    }
+  }
+
   var out = List<u8>()
   put_string(edit out, address)
-  put_string(edit out, ",s")
-  put_string(edit out, argument)
-  out
+  put_string(edit out, type_tags)
+  out + values
 }
 
-fn put_string(edit out: List<u8>, string: Str) {
+fn put_string(edit out: List<u8>, string: [u8]) {
   out.extend(string)
   out.grow_by(1 + padding_after(string.size + 1), 0)
 }

@@ -45,7 +45,7 @@ test "a message with no arguments may leave out its type tags" {
 
 test "a malformed message is refused with its reason" {
   expect read("") fails :truncated
-  expect read(write("/a", "x".repeat(max_size))) fails :too_large
+  expect read(write("/a", [:string("x".repeat(max_size))])) fails :too_large
   expect read("go\0\0,\0\0\0") fails :bad_address
   expect read("/a\0x,\0\0\0") fails :bad_padding
   expect read("/a\0\0,b\0\0\0\0\0\0xxxx") fails :extra_bytes
@@ -57,7 +57,15 @@ test "a malformed message is refused with its reason" {
 }
 
 test "strings are written and read back" {
-  expect write("/a", "four") == "/a\0\0,s\0\0four\0\0\0\0".bytes
+  expect write("/a", [:string("four")]) == "/a\0\0,s\0\0four\0\0\0\0".bytes
   expect read("/a\0\0,ss\0one\0\0\0\0\0").strings() == some([copy "one".bytes, []])
   expect read("/a\0\0,sT\0one\0").strings() is none
+}
+
+test "integers are written beside strings, as in OSC 1.0's example" {
+  expect write("/foo", [:int(1000), :int(-1), :string("hello")]) == concat([
+    "/foo\0\0\0\0,iis\0\0\0\0",
+    [0, 0, 0x03, 0xe8, 0xff, 0xff, 0xff, 0xff],
+    "hello\0\0\0",
+  ])
 }

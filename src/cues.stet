@@ -2,9 +2,11 @@
 import ./osc/message { Message }
 import ./osc/packet { Packet }
 import ./osc/time_tag { TimeTag, immediately }
+import ./passages { Name }
 
-// The messages of one packet that take effect at the same time, in the packet's order.
-pub data Cue { time: TimeTag, messages: List<Message> }
+// The messages of one packet that take effect at the same time, in the packet's order. A passage
+// is just the cues that have its name, so nothing of it is left once they have gone.
+pub data Cue { time: TimeTag, messages: List<Message>, passage: Name? = none }
 
 pub fn Cue.size(self) -> i128 { packet.bundle_size(@messages) }
 
@@ -19,13 +21,16 @@ pub fn RunsBackward.reason(self) -> LogLine {
 data TimedMessage { time: TimeTag, message: Message }
 
 // Returns the packet's cues, earliest first. A message outside any bundle is immediate.
-pub fn split(packet: Packet) -> List<Cue> fails RunsBackward {
+pub fn split(packet: Packet, passage: Name? = none) -> List<Cue> fails RunsBackward {
   claim fails == runs_backward(packet)
   claim if succeeds { are_cues_of(result, timed_messages(packet, immediately)) }
+  claim if succeeds {
+    every cue in result { cue.passage == passage }
+  }
 
   var timed = List<TimedMessage>()
   collect(packet, immediately, edit timed)
-  group_by_time(timed)
+  group_by_time(timed, passage)
 }
 
 // Appends the messages in `packet`, which is in a bundle whose tag is `enclosing`.
@@ -45,14 +50,16 @@ fn collect(packet: Packet, enclosing: TimeTag, edit timed: List<TimedMessage>) f
   }
 }
 
-fn group_by_time(timed: [TimedMessage]) -> List<Cue> {
+fn group_by_time(timed: [TimedMessage], passage: Name?) -> List<Cue> {
   claim are_cues_of(result, timed)
+  claim every cue in result { cue.passage == passage }
 
   var times = timed.map(each => each.time).sorted()
   times.dedup()
   times.map(time => Cue {
     time,
     messages: timed.filter(each => each.time == time).map(each => each.message),
+    passage,
   })
 }
 

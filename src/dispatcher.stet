@@ -5,6 +5,7 @@ import ./cues { Cue, RunsBackward }
 import ./displays { Displays }
 import ./osc/message { Malformed, Message }
 import ./osc/packet { Packet }
+import ./passages { BadName, Heading, Reply }
 import ./requests { UnknownRequest, name_of }
 import ./schedule { Full, Schedule, TooFarAhead }
 
@@ -27,12 +28,12 @@ type Dispatcher { socket: net.SocketId, displays: Displays, schedule: Schedule }
 
 // Returns true once it's canceled, or false if the socket fails.
 pub fn serve(socket: net.Socket) -> Bool {
-  // No cue goes out before its time, and nothing else goes out but the replies to requests.
+  // No cue goes out before its time, and nothing else goes out but replies.
   claim before Dispatcher.send_cue(_, cue) {
     last Clock.now() returned now and cue.time.has_come(now)
   }
 
-  claim never uses Udp.reply except [Dispatcher.send_cue, Dispatcher.answer]
+  claim never uses Udp.reply except [Dispatcher.send_cue, Dispatcher.answer, Dispatcher.reply]
 
   // However a wait ends, the cues that are due go out before a datagram is handled, and before the
   // next wait.
@@ -200,12 +201,17 @@ fn Dispatcher.receive(edit self, sender: net.Peer, datagram: [u8], now: Moment) 
 
   // Any other datagram is refused in the same way, or else it's accepted just as it was sent.
   claim Dispatcher.accept returned _ or was_refused(self, old self)
-  claim before Dispatcher.accept(_, _, parsed, at) {
-    packet.encodes(datagram, parsed) and at == now and Dispatcher.accept never called
+  claim before Dispatcher.accept(_, _, heading, body, at) {
+    packet.read(datagram) returns sent
+      and passages.is_made_of(sent, heading, body)
+      and at == now
+      and Dispatcher.accept never called
   }
 
   claim every sent: Packet {
-    if packet.encodes(datagram, sent) { Dispatcher.accept called or packet.read failed :too_deep }
+    if packet.encodes(datagram, sent) {
+      Dispatcher.accept called or packet.read failed :too_deep or passages.remove_heading failed _
+    }
   }
 
   // Whatever arrives, no room in the schedule goes to a cue that's more than a day ahead.
@@ -213,10 +219,16 @@ fn Dispatcher.receive(edit self, sender: net.Peer, datagram: [u8], now: Moment) 
     (old @schedule.waiting).has(cue) or cue.time.has_come(now + 24h)
   }
 
-  @accept(sender, packet.read(datagram), now) catch e {
+  var heading: Heading? = none
+  {
+    var body = packet.read(datagram)
+    heading = passages.remove_heading(edit body)
+    @accept(sender, heading, body, now)
+  } catch e {
     reason: LogLine = match e {
       Malformed(malformed) => malformed.reason
       UnknownRequest(_) => "it isn't a request that the server knows"
+      BadName(_) => "a passage's name must be the only argument, and a string of 1 to 64 bytes"
       RunsBackward(backward) => backward.reason()
       Unsendable(:too_large) => "as a bundle it wouldn't fit in a datagram"
       Unsendable(:request_in_bundle) => "a request to the server can't be in a bundle"
@@ -225,22 +237,38 @@ fn Dispatcher.receive(edit self, sender: net.Peer, datagram: [u8], now: Moment) 
     }
 
     Log.line("refused a packet from {name_of(sender)}: {reason}")
+
+    reply: Reply? = match e {
+      Malformed(_) | UnknownRequest(_) => none
+      BadName(_) => :bad_name
+      RunsBackward(_) => passages.refusal(heading, :runs_backward)
+      Unsendable(:too_large) => none  // No datagram has room for both such a cue and a heading.
+      Unsendable(:request_in_bundle) => passages.refusal(heading, :request_in_bundle)
+      TooFarAhead(_) => passages.refusal(heading, :too_far_ahead)
+      Full(_) => passages.refusal(heading, :schedule_full)
+    }
+
+    if reply is some(refusal) { @reply(sender, refusal) }
   }
 }
 
-// Nothing was sent, nothing has changed, and something was logged.
+// Nothing was sent but a refusal, nothing has changed, and something was logged.
 spec fn was_refused(dispatcher: Dispatcher, earlier: Dispatcher) -> Bool {
-  Udp.reply never called and identical(dispatcher, earlier) and Log.line called
+  Dispatcher.send_cue never called
+    and Udp.reply.calls.size == Dispatcher.reply.calls.size
+    and (every Dispatcher.reply(_, _, reply) returned _ { reply is :refused(_, _) | :bad_name })
+    and identical(dispatcher, earlier)
+    and Log.line called
 }
 
 // Every check comes before the first send, so that no stand acts on part of a refused packet.
-fn Dispatcher.accept(edit self, sender: net.Peer, packet: Packet, now: Moment) {
+fn Dispatcher.accept(edit self, sender: net.Peer, heading: Heading?, packet: Packet, now: Moment) {
   claim if cues.runs_backward(packet) { fails }
   claim if fails { Udp.reply never called and identical(self, old self) }
 
   // Cues are only refused if one of them can't be sent or the schedule won't admit them. Otherwise
   // none is more than a day ahead, those that are due go out now, and the others wait.
-  claim if not is_request(packet) and cues.split(packet) returns new_cues {
+  claim if not is_request(packet) and cues.split(packet, heading?.name) returns new_cues {
     due = new_cues.filter(cue => cue.time.is_due(now))
     later = new_cues.filter(cue => not cue.time.is_due(now))
     if fails {
@@ -264,10 +292,13 @@ fn Dispatcher.accept(edit self, sender: net.Peer, packet: Packet, now: Moment) {
     return @answer(sender, request)
   }
 
-  new_cues = cues.split(packet)
+  new_cues = cues.split(packet, heading?.name)
   for cue in new_cues { check_sendable(cue) }
   @send_cues(@schedule.admit(new_cues, now))
+  if heading is some(named) { @reply(sender, :done(named, new_cues.size, 0)) }
 }
+
+fn Dispatcher.reply(self, sender: net.Peer, reply: Reply) { @send(sender, reply.bytes()) }
 
 fn Dispatcher.answer(edit self, sender: net.Peer, request: Message) {
   // A request can't change another display's registration, or send anything to one.

@@ -245,6 +245,97 @@ test "a waiting cue is kept when the clock is set back, though a new one for its
   })
 }
 
+// ## Passages
+
+// Like `with_stand`, but the stand wants restarts too, and `client` gets a console before it.
+fn with_console(client: concurrent fn(net.Socket, net.Socket, Moment)) {
+  with_server(() => {
+    stand = connect()
+    expect ask(stand, wire.message("/dispatcher/register", ["/page", "/all/restart"]))
+      == [registered()]
+    set_clock(Moment.from_seconds(1_803_891_600))
+    client(connect(), stand, Clock.now())
+  })
+}
+
+// Returns all of the replies.
+fn ask(socket: net.Socket, datagram: [u8]) -> List<List<u8>> {
+  send(socket, datagram)
+  receive_all(socket)
+}
+
+fn heading(verb: Str, name: Str) -> List<u8> { wire.message("/dispatcher/{verb}", [name]) }
+
+fn headed(verb: Str, name: Str, elements: [List<u8>]) -> List<u8> {
+  wire.bundle(1, [heading(verb, name)] + elements)
+}
+
+fn done(verb: Str, name: Str, accepted: Int, withdrawn: Int) -> List<u8> {
+  wire.message("/dispatcher/done", [verb, name], [accepted, withdrawn])
+}
+
+fn refused(strings: [Str]) -> List<u8> { wire.message("/dispatcher/refused", strings) }
+
+fn times_logged(words: Str) -> Int { Log.lines.count(line => line.contains(words)) }
+
+// Waits until every cue in these tests is past, and returns what the stand hasn't read yet.
+fn receive_the_rest(stand: net.Socket) -> List<List<u8>> {
+  _ = tasks.sleep(10s)
+  receive_all(stand)
+}
+
+test "a passage's reply counts its cues, including those that go out at once" {
+  with_console((console, stand, start) => {
+    later = [page_at(start + 1s, 3), page_at(start + 2s, 4)]
+    expect ask(console, headed("passage", "A", [page(1), page(2)] + later))
+      == [done("passage", "A", 3, 0)]
+    expect receive_all(stand) == [wire.bundle(1, [page(1), page(2)])]
+    expect receive_the_rest(stand) == later and Log.lines.is_empty()
+  })
+}
+
+test "a heading acts at once whatever its bundle's tag, and makes no cue" {
+  with_console((console, stand, start) => {
+    packet = wire.bundle(wire.tag_at(start + each(-1h, 1s, 25h)), [heading("passage", "A")])
+    expect ask(console, packet) == [done("passage", "A", 0, 0)]
+    expect receive_the_rest(stand).is_empty() and Log.lines.is_empty()
+  })
+}
+
+test "a refusal gives the first reason that applies, and a malformed packet gets none" {
+  with_console((console, stand, start) => {
+    faults = [
+      page_at(start + 25h, 1),
+      wire.bundle(wire.tag_at(start + 26h), [register()]),
+      wire.bundle(wire.tag_at(start + 27h), [wire.bundle(1, [])]),
+    ]
+
+    for i, reason in ["too_far_ahead", "request_in_bundle", "runs_backward"] {
+      expect ask(console, headed("passage", "A", faults[..=i])) == [refused([reason, "A"])]
+      expect ask(console, wire.bundle(1, faults[..=i])).is_empty()
+    }
+
+    expect ask(console, headed("passage", "", faults)) == [refused(["bad_name"])]
+    expect ask(console, headed("passage", "", faults + [wire.message("page")])).is_empty()
+    expect times_logged("refused") == 8 and receive_the_rest(stand).is_empty()
+  })
+}
+
+test "only the first element of the outermost bundle is a heading" {
+  with_console((console, stand, _) => {
+    packet = each(
+      heading("passage", "A"),
+      wire.bundle(1, [page(1), heading("passage", "A")]),
+      wire.bundle(1, [wire.bundle(1, []), heading("passage", "A"), page(1)]),
+      wire.bundle(1, [headed("passage", "A", [page(1)])]),
+      headed("pass*", "A", [page(1)]),
+    )
+
+    expect ask(console, packet).is_empty() and receive_all(stand).is_empty()
+    expect logged_only("refused")
+  })
+}
+
 // ## A network that takes time to send
 
 const send_time = 2ms

@@ -34,7 +34,7 @@ fn receive_at(stand: Str, moment: Moment) -> List<u8> {
   receive(stand, 3ms)
 }
 
-// The console never gets a reply.
+// A packet of cues with no heading never gets a reply.
 fn cue(datagram: [u8]) { expect send("console", datagram, 1ms).is_empty() }
 
 fn now() -> Moment { Moment.from_ms(checkpoint().at) }

@@ -2,10 +2,12 @@
 
 fn padded(text: Str) -> Text { text + "\0".repeat(4 - text.size % 4) }
 
-// A message whose arguments are strings.
-pub fn message(address: Str, strings: [Str] = []) -> List<u8> {
+// A message whose arguments are strings, and then integers.
+pub fn message(address: Str, strings: [Str] = [], integers: [Int] = []) -> List<u8> {
+  type_tags = ",{"s".repeat(strings.size)}{"i".repeat(integers.size)}"
   arguments = strings.map(string => padded(string)).join("")
-  concat([padded(address), padded(",{"s".repeat(strings.size)}"), arguments])
+  numbers = integers.flat_map(integer => concat([u32(integer).be_bytes()]))
+  concat([padded(address), padded(type_tags), arguments, numbers])
 }
 
 pub fn bundle(time: u64, elements: [List<u8>]) -> List<u8> {

@@ -1,0 +1,75 @@
+// The messages by which a console names a passage of cues, and the replies that it gets.
+import ./osc/message { Message }
+import ./osc/packet { Packet }
+
+// An OSC string, which needn't be UTF-8.
+pub type Name = List<u8> where 1 <= it.size <= 64
+
+pub data BadName {}
+
+pub type Verb = passage
+
+pub data Heading { verb: Verb, name: Name }
+
+// Takes the packet's heading out of it, if it has one. The rest of the packet is cues.
+pub fn remove_heading(edit packet: Packet) -> Heading? fails BadName {
+  if edit packet is :bundle(_, elements) and elements.first() is some(:message(first)) {
+    verb = try Verb.from_name(try first.address.text.strip_prefix("/dispatcher/"))
+    name = name_in(first) else fail BadName {}
+    elements.remove(0)
+    return Heading { verb, name }
+  }
+
+  none
+}
+
+// Returns the name that's the message's only argument, or none if it has no arguments.
+fn name_in(request: Message) -> Name? fails BadName {
+  match request.strings() catch _ { fail BadName {} } {
+    some([]) => none
+    some([only]) => Name.of(only) else fail BadName {}
+    else => fail BadName {}
+  }
+}
+
+// A reply gives its reason by the case's name.
+pub type Reason = runs_backward | request_in_bundle | too_far_ahead | schedule_full
+
+pub type Reply =
+  | done(heading: Heading, accepted: Int, withdrawn: Int)
+  | refused(reason: Reason, name: Name)
+  | bad_name
+
+// A packet of cues with no heading gets no reply.
+pub fn refusal(heading: Heading?, reason: Reason) -> Reply? { :refused(reason, try heading?.name) }
+
+pub fn Reply.bytes(self) -> List<u8> {
+  match self {
+    :done(heading, accepted, withdrawn) => message.write("/dispatcher/done", [
+      :string(heading.verb.name),
+      :string(heading.name),
+      :int(count(accepted)),
+      :int(count(withdrawn)),
+    ])
+    :refused(reason, name) =>
+      message.write("/dispatcher/refused", [:string(reason.name), :string(name)])
+    :bad_name => message.write("/dispatcher/refused", [:string("bad_name")])
+  }
+}
+
+fn count(cues: Int) -> i32 {
+  i32.of(cues) else panic("neither a datagram nor the schedule can hold so many cues")
+}
+
+// ## What the claims mean
+
+// The body is all of the packet that was sent, except for its first element if that's a heading.
+pub spec fn is_made_of(sent: Packet, heading: Heading?, body: Packet) -> Bool {
+  named = heading else return body == sent
+  sent is :bundle(time, elements)
+    and elements.first() is some(:message(first))
+    and first.address.text.strip_prefix("/dispatcher/") == named.verb.name
+    and body is :bundle(body_time, rest)
+    and body_time == time
+    and rest == elements[1..]
+}

@@ -58,8 +58,8 @@ None.
   as well as how many were still waiting. Datagrams that hadn't been read yet aren't counted.
 - The reply to a packet with a heading follows those of its cues that go out at once. It counts them
   as accepted even if no display wants them, or a shutdown cuts them short.
-- A passage's name needn't be UTF-8. A reply has its very bytes, and the log quotes and escapes any
-  name that isn't a plain word.
+- A passage's name needn't be UTF-8. A reply has its very bytes. The log quotes and escapes a name
+  that isn't a plain word, and shows bytes that aren't UTF-8 as U+FFFD.
 - One malformed message refuses its whole packet. A message with no arguments needs no type tags.
 - Addresses that begin with `/dispatcher/` are the server's. No display can register one, a bundle
   that holds one other than as its packet's heading is refused, and an unknown one is logged and

@@ -5,7 +5,7 @@ import ./cues { Cue, RunsBackward }
 import ./displays { Displays }
 import ./osc/message { Malformed, Message }
 import ./osc/packet { Packet }
-import ./passages { BadName, Heading, Reply }
+import ./passages { BadName, Heading, Reply, Withdrawal }
 import ./requests { UnknownRequest, name_of }
 import ./schedule { Full, Schedule, TooFarAhead }
 
@@ -281,14 +281,15 @@ fn Dispatcher.accept(edit self, sender: net.Peer, heading: Heading?, packet: Pac
     }
   }
 
-  // A request leaves the waiting cues alone, and a cue leaves the displays alone.
-  claim if is_request(packet) {
+  // A display's request leaves the waiting cues alone, and anything else leaves the displays alone.
+  claim if is_request(packet) and not is_withdrawal(packet) {
     identical(@schedule, old @schedule)
   } else {
     identical(@displays, old @displays)
   }
 
   if packet is :message(request) and requests.is_request(request.address.text) {
+    if passages.withdrawal_in(request) is some(withdrawal) { return @withdraw(sender, withdrawal) }
     return @answer(sender, request)
   }
 
@@ -296,6 +297,22 @@ fn Dispatcher.accept(edit self, sender: net.Peer, heading: Heading?, packet: Pac
   for cue in new_cues { check_sendable(cue) }
   @send_cues(@schedule.admit(new_cues, now))
   if heading is some(named) { @reply(sender, :done(named, new_cues.size, 0)) }
+}
+
+fn Dispatcher.withdraw(edit self, sender: net.Peer, withdrawal: Withdrawal) {
+  count = @schedule.withdraw(withdrawal)
+  log_withdrawal(sender, withdrawal, count)
+  @reply(sender, :withdrew(count))
+}
+
+fn log_withdrawal(sender: net.Peer, withdrawal: Withdrawal, count: Int) {
+  source: LogLine = match withdrawal {
+    :everything => "the whole schedule"
+    :passage(name) => "passage {name.utf8_lossy()}"
+  }
+
+  noun = if count == 1 { "cue" } else { "cues" }
+  Log.line("the console at {name_of(sender)} withdrew {count} {noun} from {source}")
 }
 
 fn Dispatcher.reply(self, sender: net.Peer, reply: Reply) { @send(sender, reply.bytes()) }
@@ -364,6 +381,10 @@ fn Dispatcher.send(self, peer: net.Peer, datagram: [u8]) {
 
 spec fn is_request(packet: Packet) -> Bool {
   packet is :message(message) and message.address.text.starts_with("/dispatcher/")
+}
+
+spec fn is_withdrawal(packet: Packet) -> Bool {
+  packet is :message(message) and message.address.text == "/dispatcher/withdraw"
 }
 
 // The cue fits in a UDP datagram as one bundle, and holds no request.

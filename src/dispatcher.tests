@@ -336,6 +336,104 @@ test "only the first element of the outermost bundle is a heading" {
   })
 }
 
+// ## Withdrawing
+
+fn withdraw(names: [Str]) -> List<u8> { wire.message("/dispatcher/withdraw", names) }
+
+fn withdrew(count: Int) -> List<u8> { wire.message("/dispatcher/done", ["withdraw"], [count]) }
+
+test "anyone may withdraw the rest of a passage that has begun" {
+  with_console((console, stand, start) => {
+    pages = [1, 2, 3].map(number => page_at(start + 1s * number, number))
+    expect ask(console, headed("passage", "A", pages)) == [done("passage", "A", 3, 0)]
+    sleep_until(start + 1.5s)
+    other = connect()
+    for count in [2, 0] { expect ask(other, withdraw(["A"])) == [withdrew(count)] }
+    expect receive_the_rest(stand) == pages[..1] and receive_all(console).is_empty()
+
+    port = LocalPort.of_socket(other) else panic("no port")
+    expect Log.lines == [2, 0].map(
+      count => "the console at \"127.0.0.1:{port}\" withdrew {count} cues from passage A"
+    )
+  })
+}
+
+test "a withdrawal takes the cues with exactly its name, or all of them if it has none" {
+  with_console((console, stand, start) => {
+    time = wire.tag_at(start + 2s)
+    expect ask(console, wire.bundle(time, [heading("passage", "A"), page(1)]))
+      == [done("passage", "A", 1, 0)]
+    expect ask(console, wire.bundle(time, [page(2)])).is_empty()
+    expect ask(console, wire.bundle(time, [heading("passage", "a"), page(3)]))
+      == [done("passage", "a", 1, 0)]
+    expect ask(connect(), wire.bundle(time, [heading("passage", "A"), page(4), page(5)]))
+      == [done("passage", "A", 1, 0)]
+
+    expect ask(console, withdraw(["*"])) == [withdrew(0)]
+    if each(true, false) {
+      expect ask(console, withdraw(["A"])) == [withdrew(2)]
+      sleep_until(start + 1980ms)
+      expect receive_all(stand).is_empty()
+      sleep_until(start + 2s)
+      expect receive_all(stand) == [page_at(start + 2s, 2), page_at(start + 2s, 3)]
+    } else {
+      expect ask(console, withdraw([])) == [withdrew(4)]
+      expect times_logged("withdrew 4 cues from the whole schedule") == 1
+    }
+
+    expect receive_the_rest(stand).is_empty()
+  })
+}
+
+test "a bad name or a misplaced request changes nothing" {
+  with_console((console, stand, start) => {
+    name = "n".repeat(64)
+    expect ask(console, headed("passage", name, [page_at(start + 5s, 1)]))
+      == [done("passage", name, 1, 0)]
+
+    for packet in [
+      withdraw([""]),
+      wire.message("/dispatcher/withdraw", [], [3]),
+      withdraw([name, name]),
+      withdraw([name + "n"]),
+      headed("passage", name + "n", [page(7)]),
+      wire.bundle(1, [wire.message("/dispatcher/passage"), page(7)]),
+    ] {
+      expect ask(console, packet) == [refused(["bad_name"])]
+    }
+
+    for packet in [
+      wire.bundle(1, [page(7), heading("passage", name)]),
+      wire.bundle(1, [withdraw([])]),
+      heading("replace", name),
+    ] {
+      expect ask(console, packet).is_empty()
+    }
+
+    expect times_logged("refused") == 9 and times_logged("withdrew") == 0
+    expect_at(stand, start + 5s, page_at(start + 5s, 1))
+    expect receive_the_rest(stand).is_empty()
+  })
+}
+
+test "a cue that's due as a withdrawal is read reaches every stand, and one a unit later none" {
+  with_console((console, stand, start) => {
+    second = connect_stand()
+    pages = [page_at(start + 1s, 1), wire.bundle(wire.tag_at(start + 1s) + 1, [page(2)])]
+    expect ask(console, headed("passage", "A", pages)) == [done("passage", "A", 2, 0)]
+    set_clock(start + 1s)  // The withdrawal is the server's first chance to notice this.
+    expect ask(console, withdraw(["A"])) == [withdrew(1)]
+    expect receive_the_rest(stand) == pages[..1] and receive_all(second) == pages[..1]
+  })
+}
+
+test "a name can't start a line of its own in the log" {
+  with_console((console, _, _) => {
+    expect ask(console, withdraw(["A\nstopping"])) == [withdrew(0)]
+    expect logged_only(`withdrew 0 cues from passage "A\x0astopping"`)
+  })
+}
+
 // ## A network that takes time to send
 
 const send_time = 2ms
@@ -391,6 +489,24 @@ test "whenever a shutdown comes, each cue reaches every stand, or none and is co
   cut_short = "stopping; cues that were due but weren't sent: {unsent}"
   stopped: List<Text> = ["stopping; cues still waiting: 0"]
   expect Log.lines == if unsent == 0 { stopped } else { [cut_short] + stopped }
+}
+
+test "whenever a withdrawal comes, each cue reaches every stand, or none and is counted" {
+  delay = 1ms * each(-1..30)
+  with_slow_server(() => {
+    (stands, console) = (List.filled_by(3, _ => connect_stand()), connect())
+    start = Clock.now() + 1s
+    times = List.filled_by(8, i => start + 4ms * i)
+    pages = List.filled_by(8, i => page_at(times[i], i))
+    expect ask(console, headed("passage", "A", pages)) == [done("passage", "A", 8, 0)]
+    sleep_until(start + delay)
+    send(console, withdraw(["A"]))
+
+    sent = receive_the_rest(stands[0])
+    expect sent == pages[..sent.size] and sent.size >= times.count(time => time <= start + delay)
+    for stand in stands[1..] { expect receive_all(stand) == sent }
+    expect receive_all(console) == [withdrew(8 - sent.size)]
+  })
 }
 
 test "an overdue cue doesn't wait for the end of a passage that the server is behind on" {

@@ -1,4 +1,5 @@
-// The messages by which a console names a passage of cues, and the replies that it gets.
+// The messages by which a console names a passage of cues or takes one back, and the replies that
+// it gets.
 import ./osc/message { Message }
 import ./osc/packet { Packet }
 
@@ -23,6 +24,14 @@ pub fn remove_heading(edit packet: Packet) -> Heading? fails BadName {
   none
 }
 
+pub type Withdrawal = everything | passage(Name)
+
+// Returns none unless the message asks for a withdrawal.
+pub fn withdrawal_in(request: Message) -> Withdrawal? fails BadName {
+  if request.address.text != "/dispatcher/withdraw" { return none }
+  if name_in(request) is some(name) { :passage(name) } else { :everything }
+}
+
 // Returns the name that's the message's only argument, or none if it has no arguments.
 fn name_in(request: Message) -> Name? fails BadName {
   match request.strings() catch _ { fail BadName {} } {
@@ -37,6 +46,7 @@ pub type Reason = runs_backward | request_in_bundle | too_far_ahead | schedule_f
 
 pub type Reply =
   | done(heading: Heading, accepted: Int, withdrawn: Int)
+  | withdrew(count: Int)
   | refused(reason: Reason, name: Name)
   | bad_name
 
@@ -51,6 +61,8 @@ pub fn Reply.bytes(self) -> List<u8> {
       :int(count(accepted)),
       :int(count(withdrawn)),
     ])
+    :withdrew(withdrawn) =>
+      message.write("/dispatcher/done", [:string("withdraw"), :int(count(withdrawn))])
     :refused(reason, name) =>
       message.write("/dispatcher/refused", [:string(reason.name), :string(name)])
     :bad_name => message.write("/dispatcher/refused", [:string("bad_name")])

@@ -1,6 +1,7 @@
 // The cues that are waiting for their time.
 import ./cues { Cue }
 import ./osc/time_tag { TimeTag }
+import ./passages { Name, Withdrawal }
 
 // No rehearsal needs a cue held for longer, so one that's further ahead comes from a wrong clock.
 const max_wait = 24h
@@ -71,6 +72,27 @@ pub fn Schedule.take_due(edit self, now: Moment) -> List<Cue> {
   due = replace(edit @waiting, later)
   @bytes = Size(@bytes - due.sum(cue => cue.size()))
   due
+}
+
+// Returns how many cues it removed.
+pub fn Schedule.withdraw(edit self, withdrawal: Withdrawal) -> Int {
+  count = @waiting.size
+  match withdrawal {
+    :everything => {
+      @waiting.clear()
+      @bytes = 0
+    }
+    :passage(name) => {
+      @bytes = Size(@bytes - @bytes_in(name))
+      @waiting.retain(cue => cue.passage != name)
+    }
+  }
+
+  count - @waiting.size
+}
+
+fn Schedule.bytes_in(self, name: Name) -> i128 {
+  @waiting.sum(cue => if cue.passage == name { cue.size() } else { 0 })
 }
 
 pub fn Schedule.next_moment(self) -> Moment? {

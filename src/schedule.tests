@@ -44,6 +44,18 @@ test "a packet is refused for its latest cue, wherever that is, even if the sche
   expect schedule.waiting == [cue_at(10, "a")]
 }
 
+fn Cue.in_passage(self, name: Str) -> Cue { Cue { ..self, passage: copy name.bytes } }
+
+test "a withdrawal frees just its cues' room, in cues and in bytes" {
+  var schedule = new(each(Limits { cues: 3 }, Limits { bytes: 3 * 28 }))
+  (named, plain) = (cue_at(10, "a").in_passage("A"), cue_at(10, "b"))
+  _ = schedule.admit([named, plain, named], at(5))
+  (withdrawal, count) = each((Withdrawal.passage(['A']), 2), (Withdrawal.everything, 3))
+  expect schedule.withdraw(withdrawal) == count
+  expect schedule.admit(List.filled(count + 1, named), at(5)) fails Full {}
+  expect schedule.admit(List.filled(count, named), at(5)) succeeds
+}
+
 type Second = Int where 0 <= it <= 5
 type Step = arrive(time: Second, now: Second) | tick(now: Second)
 

@@ -271,13 +271,14 @@ fn Dispatcher.accept(edit self, sender: net.Peer, heading: Heading?, packet: Pac
   claim if not is_request(packet) and cues.split(packet, heading?.name) returns new_cues {
     due = new_cues.filter(cue => cue.time.is_due(now))
     later = new_cues.filter(cue => not cue.time.is_due(now))
+    kept = schedule.without(old @schedule.waiting, passages.replaced_by(heading))
     if fails {
       Schedule.admit(_, new_cues, now) failed _ or any cue in new_cues { not is_sendable(cue) }
     } else {
       (every cue in new_cues { is_sendable(cue) and cue.time.has_come(now + 24h) })
         and Dispatcher.send_cues(_, due) returned _
         and Dispatcher.send_cues.calls.size == 1
-        and is_permutation(@schedule.waiting, old @schedule.waiting + later)
+        and is_permutation(@schedule.waiting, kept + later)
     }
   }
 
@@ -295,8 +296,13 @@ fn Dispatcher.accept(edit self, sender: net.Peer, heading: Heading?, packet: Pac
 
   new_cues = cues.split(packet, heading?.name)
   for cue in new_cues { check_sendable(cue) }
-  @send_cues(@schedule.admit(new_cues, now))
-  if heading is some(named) { @reply(sender, :done(named, new_cues.size, 0)) }
+  replaced = passages.replaced_by(heading)
+  admitted = @schedule.admit(new_cues, now, replaced)
+  @send_cues(admitted.due)
+  if replaced is some(name) { log_withdrawal(sender, :passage(name), admitted.withdrawn) }
+  if heading is some(named) {
+    @reply(sender, :done(named, new_cues.size, admitted.withdrawn))
+  }
 }
 
 fn Dispatcher.withdraw(edit self, sender: net.Peer, withdrawal: Withdrawal) {

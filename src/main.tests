@@ -281,6 +281,23 @@ test "consoles that send at once each get their bundle through whole" {
   })
 }
 
+test "of consoles that replace a passage at once, just one's cues are left, and all of them" {
+  with_server(() => {
+    register("violin", ["/page"])
+    times = [tag_in(10s), tag_in(11s)]
+    tempos = List.filled_by(3, i => times.map(time => bundle(time, [page(i)])))
+    heading = message("/dispatcher/replace", ["A"])
+    replies = simulate(
+      only: [],
+      () => tasks.map_index(3, i => send("console-{i}", bundle(1, [heading] + tempos[i]), 1s)),
+    )
+    expect replies.sorted()
+      == [0, 2, 2].map(withdrawn => message("/dispatcher/done", ["replace", "A"], [2, withdrawn]))
+    wait(12s)
+    expect tempos.has(receive_all("violin"))
+  })
+}
+
 test "a shutdown neither waits for a cue nor sends it early" {
   with_server(() => {
     register("violin", ["/page"])

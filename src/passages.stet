@@ -8,9 +8,14 @@ pub type Name = List<u8> where 1 <= it.size <= 64
 
 pub data BadName {}
 
-pub type Verb = passage
+pub type Verb = passage | replace
 
 pub data Heading { verb: Verb, name: Name }
+
+// The passage whose waiting cues make way for those of a packet with this heading.
+pub fn replaced_by(heading: Heading?) -> Name? {
+  if heading is some(named) and named.verb is :replace { named.name } else { none }
+}
 
 // Takes the packet's heading out of it, if it has one. The rest of the packet is cues.
 pub fn remove_heading(edit packet: Packet) -> Heading? fails BadName {

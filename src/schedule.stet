@@ -23,18 +23,22 @@ pub type Schedule { limits: Limits, pub readonly waiting: List<Cue> = [], bytes:
 
 pub fn new(limits: Limits = Limits {}) -> Schedule { Schedule { limits } }
 
-// Takes all of a packet's cues, or none of them. Returns those that are due already, which need no
-// room, and holds the rest.
-pub fn Schedule.admit(edit self, cues: [Cue], now: Moment) -> List<Cue> fails TooFarAhead | Full {
+pub data Admitted { due: List<Cue>, withdrawn: Int }
+
+// Takes all of a packet's cues, in place of those of the `replaced` passage, or else changes
+// nothing. Returns those that are due already, which need no room, and holds the rest.
+pub fn Schedule.admit(edit self, cues: [Cue], now: Moment, replaced: Name? = none) -> Admitted
+    fails TooFarAhead | Full {
   spec to_hold = cues.filter(cue => not cue.time.is_due(now))
-  spec wanted = old @waiting + to_hold
+  spec kept = without(old @waiting, replaced)
+  spec wanted = kept + to_hold
   spec is_too_far = any cue in cues { not cue.time.has_come(now + 24h) }
   claim (fails TooFarAhead) == is_too_far
   claim fails
     == (is_too_far or wanted.size > @limits.cues or wanted.sum(cue => cue.size()) > @limits.bytes)
   claim if fails { identical(self, old self) }
   claim if succeeds {
-    result == cues.filter(cue => cue.time.is_due(now)) and is_permutation(@waiting, wanted)
+    result.due == cues.filter(cue => cue.time.is_due(now)) and is_permutation(@waiting, wanted)
   }
 
   // Cues with the same time stay in the order that they arrived.
@@ -45,11 +49,18 @@ pub fn Schedule.admit(edit self, cues: [Cue], now: Moment) -> List<Cue> fails To
   }
 
   later = cues.filter(cue => not cue.time.is_due(now))
-  bytes = i128(@bytes) + later.sum(cue => cue.size())
-  if @waiting.size + later.size > @limits.cues or bytes > @limits.bytes { fail Full {} }
+  var count = @waiting.size + later.size, bytes = i128(@bytes) + later.sum(cue => cue.size())
+  if replaced is some(name) {
+    count -= @waiting.count(cue => cue.passage == name)
+    bytes -= @bytes_in(name)
+  }
+
+  if count > @limits.cues or bytes > @limits.bytes { fail Full {} }
+
+  withdrawn = if replaced is some(name) { @withdraw(:passage(name)) } else { 0 }
   for done, cue in later {
-    invariant is_permutation(@waiting, old @waiting + later[..done])
-    invariant keeps_ties_in_order(@waiting, old @waiting + later[..done])
+    invariant is_permutation(@waiting, kept + later[..done])
+    invariant keeps_ties_in_order(@waiting, kept + later[..done])
 
     place = @waiting.partition_point(other => other.time <= cue.time)
     proof goes_after_its_ties(@waiting, place, cue)
@@ -57,7 +68,7 @@ pub fn Schedule.admit(edit self, cues: [Cue], now: Moment) -> List<Cue> fails To
   }
 
   @bytes = Size(bytes)
-  cues.filter(cue => cue.time.is_due(now))
+  Admitted { due: cues.filter(cue => cue.time.is_due(now)), withdrawn }
 }
 
 // Removes and returns the cues whose time has come, earliest first.
@@ -97,6 +108,12 @@ fn Schedule.bytes_in(self, name: Name) -> i128 {
 
 pub fn Schedule.next_moment(self) -> Moment? {
   if @waiting.is_empty() { none } else { @waiting[0].time.moment() }
+}
+
+// The cues that aren't in the passage, in their order. With no passage, that's all of them.
+pub spec fn without(cues: [Cue], passage: Name?) -> [Cue] {
+  name = passage else return cues
+  cues.filter(cue => cue.passage != name)
 }
 
 spec fn keeps_ties_in_order(cues: [Cue], as_they_arrived: [Cue]) -> Bool {

@@ -13,7 +13,7 @@ fn cue_at(second: Int, name: Str) -> Cue {
 test "cues come out by time, and then in the order that they arrived" {
   var schedule = new()
   (a, b, c, d) = (cue_at(20, "a"), cue_at(10, "b"), cue_at(20, "c"), cue_at(30, "d"))
-  for cue in [a, d, b, c] { expect schedule.admit([cue], at(0)).is_empty() }
+  for cue in [a, d, b, c] { expect schedule.admit([cue], at(0)).due.is_empty() }
   expect schedule.next_moment() == at(10)
   expect schedule.take_due(at(10) - 1us).is_empty()
   expect schedule.take_due(at(20)) == [b, a, c]
@@ -25,13 +25,13 @@ test "a packet that doesn't all fit is refused whole, but a due cue needs no roo
   var schedule = new(each(Limits { cues: 2 }, Limits { bytes: 2 * 28 }))
   _ = schedule.admit([cue_at(10, "a")], at(5))
   expect schedule.admit([cue_at(1, "b"), cue_at(11, "c"), cue_at(12, "d")], at(5)) fails Full {}
-  expect schedule.admit([cue_at(1, "b"), cue_at(11, "c")], at(5)) == [cue_at(1, "b")]
+  expect schedule.admit([cue_at(1, "b"), cue_at(11, "c")], at(5)).due == [cue_at(1, "b")]
 
   now = Cue { ..cue_at(0, "e"), time: immediately }
-  expect schedule.admit([now], at(5)) == [now]
+  expect schedule.admit([now], at(5)).due == [now]
 
   expect schedule.take_due(at(10)) == [cue_at(10, "a")]
-  expect schedule.admit([cue_at(12, "d")], at(10)).is_empty()
+  expect schedule.admit([cue_at(12, "d")], at(10)).due.is_empty()
 }
 
 test "a packet is refused for its latest cue, wherever that is, even if the schedule is full too" {
@@ -56,6 +56,17 @@ test "a withdrawal frees just its cues' room, in cues and in bytes" {
   expect schedule.admit(List.filled(count, named), at(5)) succeeds
 }
 
+test "a replacement has just the room of the cues that it replaces, in cues and in bytes" {
+  var schedule = new(each(Limits { cues: 3 }, Limits { bytes: 3 * 28 }))
+  (stale, fresh) = (cue_at(10, "a").in_passage("A"), cue_at(10, "c").in_passage("A"))
+  other = cue_at(10, "b").in_passage("B")
+  _ = schedule.admit([stale, other, stale], at(5))
+  expect schedule.admit([fresh, fresh, fresh], at(5), stale.passage) fails Full {}
+  expect schedule.waiting == [stale, other, stale]
+  expect schedule.admit([fresh, fresh], at(5), stale.passage) == Admitted { due: [], withdrawn: 2 }
+  expect schedule.waiting == [other, fresh, fresh]
+}
+
 type Second = Int where 0 <= it <= 5
 type Step = arrive(time: Second, now: Second) | tick(now: Second)
 
@@ -67,11 +78,11 @@ test "a schedule agrees with a plain list" (steps: List<Step>) {
       :arrive(time, now) => {
         cue = cue_at(time, "{number}")
         if time <= now {
-          expect schedule.admit([cue], at(now)) == [cue]
+          expect schedule.admit([cue], at(now)).due == [cue]
         } else if model.size == 4 {
           expect schedule.admit([cue], at(now)) fails Full {}
         } else {
-          expect schedule.admit([cue], at(now)).is_empty()
+          expect schedule.admit([cue], at(now)).due.is_empty()
           model.push((time, "{number}"))
         }
       }

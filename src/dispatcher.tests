@@ -763,10 +763,21 @@ type Stand = Int where 0 <= it <= 1
 type Ticks = Int where -1 <= it <= 3  // from now, so some are overdue
 type Topic = page | bow
 type Element = note(Topic) | nested(Ticks, List<Element>)
-type Step = register(Stand, List<Topic>) | unregister(Stand) | cue(Ticks, List<Element>) | wait
+type Passage = intro | coda
+
+type Step =
+  | register(Stand, List<Topic>)
+  | unregister(Stand)
+  | cue(Ticks, List<Element>)
+  | headed(is_replacement: Bool, passage: Passage, ticks: Ticks, elements: List<Element>)
+  | withdraw(Passage?)
+  | wait
+
 type Steps = List<Step> where it.size <= 24
 
-data Note { due: Int, topic: Topic, bytes: List<u8> }
+data Note { due: Int, topic: Topic, bytes: List<u8>, passage: Passage? = none }
+
+fn count_cues(one_packet: [Note]) -> Int { Set.of(one_packet.map(note => note.due)).size }
 
 type Model {
   start: Moment,
@@ -776,13 +787,20 @@ type Model {
   registered_at: [Int; 2] = [0, 0],
   waiting: List<List<Note>> = [],  // each packet's notes, in the order that they arrived
   owed: [List<List<u8>>; 2] = [[], []],
+  owed_to_console: List<List<u8>> = [],
 }
 
 fn Model.tag(self, due: Int) -> u64 { wire.tag_at(@start + tick * due) }
 
 // Returns a bundle's bytes, and adds its notes to `notes`. Each note has a number of its own.
-fn Model.write(edit self, ticks: Ticks, elements: [Element], edit notes: List<Note>) -> List<u8> {
-  var written = List<List<u8>>()
+fn Model.write(
+  edit self,
+  ticks: Ticks,
+  elements: [Element],
+  edit notes: List<Note>,
+  first: [List<u8>] = [],
+) -> List<u8> {
+  var written = copy first
   for element in elements {
     match element {
       :nested(inner_ticks, inner) => written.push(@write(inner_ticks, inner, edit notes))
@@ -820,6 +838,14 @@ fn Model.send_what_is_due(edit self) {
   @waiting = @waiting.map(notes => notes.filter(note => note.due > @now))
 }
 
+// Removes a passage's notes, or all of them, and returns how many cues they made.
+fn Model.withdraw(edit self, passage: Passage?) -> Int {
+  count = @waiting.sum(notes => count_cues(notes))
+  @waiting =
+    @waiting.map(notes => notes.filter(note => passage is not none and note.passage != passage))
+  count - @waiting.sum(notes => count_cues(notes))
+}
+
 // Takes a step in both the server and the model.
 fn Model.act(edit self, step: Step, console: net.Socket, stands: [net.Socket]) {
   match step {
@@ -845,6 +871,23 @@ fn Model.act(edit self, step: Step, console: net.Socket, stands: [net.Socket]) {
       send(console, @write(ticks, elements, edit notes))
       if runs_forward(ticks, elements) { @waiting.push(notes) }
     }
+    :headed(is_replacement, passage, ticks, elements) => {
+      verb = if is_replacement { "replace" } else { "passage" }
+      var notes = List<Note>()
+      send(console, @write(ticks, elements, edit notes, [heading(verb, passage.name)]))
+      if runs_forward(ticks, elements) {
+        withdrawn = if is_replacement { @withdraw(passage) } else { 0 }
+        @waiting.push(notes.map(note => Note { ..note, passage }))
+        @owed_to_console.push(done(verb, passage.name, count_cues(notes), withdrawn))
+      } else {
+        @owed_to_console.push(refused(["runs_backward", passage.name]))
+      }
+    }
+    :withdraw(passage) => {
+      send(console, if passage is some(named) { withdraw([named.name]) } else { withdraw([]) })
+      count = @withdraw(passage)
+      @owed_to_console.push(withdrew(count))
+    }
     :wait => {
       @now += 1
       sleep_until(@start + tick * @now)
@@ -854,7 +897,7 @@ fn Model.act(edit self, step: Step, console: net.Socket, stands: [net.Socket]) {
   @send_what_is_due()
 }
 
-test "the stands get just what a plain model says, at each step" (steps: Steps) {
+fn compare_with_model(steps: [Step]) {
   with_server(() => {
     stands = List.filled_by(2, _ => connect())
     console = connect()
@@ -865,8 +908,30 @@ test "the stands get just what a plain model says, at each step" (steps: Steps) 
       for stand in 0..2 {
         expect receive_all(stands[stand]) == replace(edit model.owed[stand], [])
       }
-    }
 
-    expect receive_all(console).is_empty()
+      expect receive_all(console) == replace(edit model.owed_to_console, [])
+    }
   })
+}
+
+test "the stands get just what a plain model says, at each step" (steps: Steps) {
+  compare_with_model(steps)
+}
+
+// Generated packets often run backward or hold no cue, so this makes sure that passages overlap.
+test "any three steps on two passages agree with the model" {
+  notes: List<Element> = [:note(:page), :nested(1, [:note(:bow)]), :nested(2, [:note(:page)])]
+  choices: List<Step> = [
+    :cue(0, notes),
+    :headed(false, :intro, 0, notes),
+    :headed(true, :intro, 1, notes),
+    :headed(true, :intro, 2, notes),  // This one runs backward.
+    :withdraw(:intro),
+    :withdraw(none),
+    :wait,
+  ]
+
+  opening = Passage.all.map(passage => Step.headed(false, passage, 1, notes))
+  chosen = [each(0..choices.size), each(0..choices.size), each(0..choices.size)]
+  compare_with_model(opening + chosen.map(i => choices[i]))
 }

@@ -191,6 +191,47 @@ def a_wrong_date_does_not_fill_the_schedule():
     assert logged("cues still waiting: 0\n") == 1
 
 
+def done(*arguments):
+    strings = [each for each in arguments if isinstance(each, str)]
+    counts = arguments[len(strings):]
+    fields = ["/dispatcher/done", "," + "s" * len(strings) + "i" * len(counts), *strings]
+    return b"".join(map(padded, fields)) + struct.pack(">%di" % len(counts), *counts)
+
+
+def send_headed(console, verb, name, tag, elements):
+    console.send(bundle(tag, [message("/dispatcher/" + verb, name), *elements]))
+    return console.recv(65536)
+
+
+def a_full_schedule_is_withdrawn_or_replaced():
+    name, note = "n" * 64, message("/a")
+    # With its heading, a packet has room for 2,043 cues or 5,449 messages.
+    cues = [bundle(tag_in(3600 + i), [note]) for i in range(2043)]
+    most_cues = [(cues, 2043)] * 4 + [(cues[:1828], 1828)]
+    most_bytes = [([note] * 5449, 1)] * 256 + [([note] * 2814, 1)]
+    for packets in most_cues, most_bytes:
+        total = sum(count for _, count in packets)
+        with server() as console:
+            tag = tag_in(1800)
+            # Each round fills the room that the one before it has freed.
+            for take_back, reply in [
+                (lambda: ask(console, "withdraw", name), done("withdraw", total)),
+                (lambda: ask(console, "withdraw"), done("withdraw", total)),
+                (lambda: send_headed(console, "replace", name, tag, cues),
+                 done("replace", name, len(cues), total)),
+            ]:
+                for elements, count in packets:
+                    accepted = done("passage", name, count, 0)
+                    assert send_headed(console, "passage", name, tag, elements) == accepted
+                refusal = message("/dispatcher/refused", "schedule_full", "B")
+                assert send_headed(console, "replace", "B", tag, [note]) == refusal
+                start = time.monotonic()
+                assert take_back() == reply
+                print("taking back %d cues: %.3f s" % (total, time.monotonic() - start))
+        assert logged("withdrew %d cues" % total) == 3
+        assert logged("cues still waiting: %d\n" % len(cues)) == 1
+
+
 def a_burst_that_fits_the_buffer_all_arrives():
     # The stand asks for the same buffer as the server. Linux reports twice what it allows, so this
     # is 8,192 cues if net.core.rmem_max is 4 MiB, and 416 if it's 212,992.
@@ -253,6 +294,7 @@ every_display_gets_the_largest_packets()
 a_server_that_is_behind_reads_the_largest_cue()
 a_full_schedule_refuses_only_what_would_wait()
 a_wrong_date_does_not_fill_the_schedule()
+a_full_schedule_is_withdrawn_or_replaced()
 a_burst_that_fits_the_buffer_all_arrives()
 the_log_counts_what_a_burst_loses()
 damaged_packets_do_no_harm()

@@ -6,7 +6,9 @@ import ./passages { Name }
 
 // The messages of one packet that take effect at the same time, in the packet's order. A passage
 // is just the cues that have its name, so nothing of it is left once they have gone.
-pub data Cue { time: TimeTag, messages: List<Message>, passage: Name? = none }
+//
+// The schedule moves thousands of cues to make a place for one, so the lists are behind pointers.
+pub data Cue { time: TimeTag, messages: Frozen<List<Message>>, passage: Name? = none }
 
 pub fn Cue.size(self) -> i128 { packet.bundle_size(@messages) }
 
@@ -58,7 +60,7 @@ fn group_by_time(timed: [TimedMessage], passage: Name?) -> List<Cue> {
   times.dedup()
   times.map(time => Cue {
     time,
-    messages: timed.filter(each => each.time == time).map(each => each.message),
+    messages: Frozen.of(timed.filter(each => each.time == time).map(each => each.message)),
     passage,
   })
 }

@@ -4,7 +4,10 @@ import ./osc/message { Message }
 import ./osc/packet { Packet }
 
 // An OSC string, which needn't be UTF-8.
-pub type Name = List<u8> where 1 <= it.size <= 64
+pub type NameBytes = List<u8> where 1 <= it.size <= 64
+
+// A packet's cues share their name.
+pub type Name = Frozen<NameBytes>
 
 pub data BadName {}
 
@@ -41,7 +44,7 @@ pub fn withdrawal_in(request: Message) -> Withdrawal? fails BadName {
 fn name_in(request: Message) -> Name? fails BadName {
   match request.strings() catch _ { fail BadName {} } {
     some([]) => none
-    some([only]) => Name.of(only) else fail BadName {}
+    some([only]) => Frozen.of(NameBytes.of(only) else fail BadName {})
     else => fail BadName {}
   }
 }

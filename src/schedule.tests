@@ -7,7 +7,7 @@ fn at(second: Int) -> Moment { Moment.from_seconds(second) }
 // With a name of up to two letters, a cue takes 28 bytes.
 fn cue_at(second: Int, name: Str) -> Cue {
   time = TimeTag(wire.tag_at(at(second)))
-  Cue { time, messages: [message.read(wire.message("/{name}"))] }
+  Cue { time, messages: Frozen.of([message.read(wire.message("/{name}"))]) }
 }
 
 test "cues come out by time, and then in the order that they arrived" {
@@ -44,13 +44,16 @@ test "a packet is refused for its latest cue, wherever that is, even if the sche
   expect schedule.waiting == [cue_at(10, "a")]
 }
 
-fn Cue.in_passage(self, name: Str) -> Cue { Cue { ..self, passage: copy name.bytes } }
+fn Cue.in_passage(self, name: Str) -> Cue {
+  Cue { ..self, passage: Frozen.of(passages.NameBytes(copy name.bytes)) }
+}
 
 test "a withdrawal frees just its cues' room, in cues and in bytes" {
   var schedule = new(each(Limits { cues: 3 }, Limits { bytes: 3 * 28 }))
   (named, plain) = (cue_at(10, "a").in_passage("A"), cue_at(10, "b"))
   _ = schedule.admit([named, plain, named], at(5))
-  (withdrawal, count) = each((Withdrawal.passage(['A']), 2), (Withdrawal.everything, 3))
+  (withdrawal, count) =
+    each((Withdrawal.passage(named.passage else panic("no name")), 2), (Withdrawal.everything, 3))
   expect schedule.withdraw(withdrawal) == count
   expect schedule.admit(List.filled(count + 1, named), at(5)) fails Full {}
   expect schedule.admit(List.filled(count, named), at(5)) succeeds

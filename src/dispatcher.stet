@@ -56,6 +56,11 @@ pub fn serve(socket: net.Socket) -> Bool {
       and every cue in dispatcher.schedule.waiting { not cue.time.has_come(now) }
   }
 
+  // A cue that was due as the request was read isn't there to be withdrawn.
+  claim before Schedule.withdraw(held) {
+    last Clock.now() returned now and every cue in held.waiting { not cue.time.has_come(now) }
+  }
+
   // Each datagram is handled as it arrived, before the next is read.
   claim never uses Udp.receive except [listen]
   claim before listen(_, into) {
@@ -214,6 +219,13 @@ fn Dispatcher.receive(edit self, sender: net.Peer, datagram: [u8], now: Moment) 
     }
   }
 
+  // A heading or a withdrawal gets one reply, and only its sender does. Other cues get none.
+  claim before Dispatcher.reply(_, peer) { peer == sender and Dispatcher.reply never called }
+  claim before Dispatcher.reply { packet.read(datagram) returns sent and wants_reply(sent) }
+  claim if packet.read(datagram) returns sent and wants_reply(sent) {
+    Dispatcher.reply called or check_sendable failed :too_large
+  }
+
   // Whatever arrives, no room in the schedule goes to a cue that's more than a day ahead.
   claim every cue in @schedule.waiting {
     (old @schedule.waiting).has(cue) or cue.time.has_come(now + 24h)
@@ -282,6 +294,24 @@ fn Dispatcher.accept(edit self, sender: net.Peer, heading: Heading?, packet: Pac
     }
   }
 
+  // A withdrawal is carried out as it was asked for.
+  claim if packet is :message(request)
+      and passages.withdrawal_in(request) returns some(withdrawal) {
+    succeeds and @schedule.waiting == schedule.left_after(old @schedule.waiting, withdrawal)
+  }
+
+  // The reply to a heading counts all of the packet's cues, and just those that it displaced.
+  claim if succeeds and heading is not none and not is_request(packet) { Dispatcher.reply called }
+  claim before Dispatcher.reply(_, _, reply) {
+    kept = schedule.without(old @schedule.waiting, passages.replaced_by(heading))
+    is_withdrawal(packet)
+      or (reply is :done(named, accepted, withdrawn)
+        and heading == named
+        and cues.split(packet, named.name) returns new_cues
+        and accepted == new_cues.size
+        and withdrawn == (old @schedule.waiting).size - kept.size)
+  }
+
   // A display's request leaves the waiting cues alone, and anything else leaves the displays alone.
   claim if is_request(packet) and not is_withdrawal(packet) {
     identical(@schedule, old @schedule)
@@ -306,6 +336,15 @@ fn Dispatcher.accept(edit self, sender: net.Peer, heading: Heading?, packet: Pac
 }
 
 fn Dispatcher.withdraw(edit self, sender: net.Peer, withdrawal: Withdrawal) {
+  claim @schedule.waiting == schedule.left_after(old @schedule.waiting, withdrawal)
+
+  // All that's sent is one reply, which counts exactly the cues that no longer wait.
+  claim Udp.reply.calls.size == 1 and Dispatcher.reply called and Log.line called
+  claim every Dispatcher.reply(_, _, reply) returned _ {
+    reply is :withdrew(withdrawn)
+      and withdrawn == (old @schedule.waiting).size - @schedule.waiting.size
+  }
+
   count = @schedule.withdraw(withdrawal)
   log_withdrawal(sender, withdrawal, count)
   @reply(sender, :withdrew(count))
@@ -321,7 +360,12 @@ fn log_withdrawal(sender: net.Peer, withdrawal: Withdrawal, count: Int) {
   Log.line("the console at {name_of(sender)} withdrew {count} {noun} from {source}")
 }
 
-fn Dispatcher.reply(self, sender: net.Peer, reply: Reply) { @send(sender, reply.bytes()) }
+fn Dispatcher.reply(self, sender: net.Peer, reply: Reply) {
+  claim Udp.reply.calls.size == 1
+  claim before Udp.reply(_, peer, bytes) { peer == sender and bytes == reply.bytes() }
+
+  @send(sender, reply.bytes())
+}
 
 fn Dispatcher.answer(edit self, sender: net.Peer, request: Message) {
   // A request can't change another display's registration, or send anything to one.
@@ -391,6 +435,10 @@ spec fn is_request(packet: Packet) -> Bool {
 
 spec fn is_withdrawal(packet: Packet) -> Bool {
   packet is :message(message) and message.address.text == "/dispatcher/withdraw"
+}
+
+spec fn wants_reply(packet: Packet) -> Bool {
+  passages.has_heading(packet) or is_withdrawal(packet)
 }
 
 // The cue fits in a UDP datagram as one bundle, and holds no request.

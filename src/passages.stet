@@ -17,11 +17,21 @@ pub data Heading { verb: Verb, name: Name }
 
 // The passage whose waiting cues make way for those of a packet with this heading.
 pub fn replaced_by(heading: Heading?) -> Name? {
+  claim result == if heading?.verb == Verb.replace { heading?.name } else { none }
+
   if heading is some(named) and named.verb is :replace { named.name } else { none }
 }
 
 // Takes the packet's heading out of it, if it has one. The rest of the packet is cues.
 pub fn remove_heading(edit packet: Packet) -> Heading? fails BadName {
+  claim (fails or result is not none) == has_heading(old packet)
+  claim if succeeds { is_made_of(old packet, result, packet) }
+  claim if old packet is :bundle(_, elements)
+      and elements.first() is some(:message(first))
+      and has_good_name(first) {
+    succeeds
+  }
+
   if edit packet is :bundle(_, elements) and elements.first() is some(:message(first)) {
     verb = try Verb.from_name(try first.address.text.strip_prefix("/dispatcher/"))
     name = name_in(first) else fail BadName {}
@@ -36,6 +46,13 @@ pub type Withdrawal = everything | passage(Name)
 
 // Returns none unless the message asks for a withdrawal.
 pub fn withdrawal_in(request: Message) -> Withdrawal? fails BadName {
+  claim (fails or result is not none) == (request.address.text == "/dispatcher/withdraw")
+  claim if has_good_name(request) or request.strings() returns some([]) { succeeds }
+
+  // Arguments that aren't a name are never taken to mean everything.
+  claim if succeeds and result is some(:everything) { request.strings() returns some([]) }
+  claim if succeeds and result is some(:passage(name)) { gives_name(request, name) }
+
   if request.address.text != "/dispatcher/withdraw" { return none }
   if name_in(request) is some(name) { :passage(name) } else { :everything }
 }
@@ -83,12 +100,27 @@ fn count(cues: Int) -> i32 {
 
 // ## What the claims mean
 
+pub spec fn has_heading(packet: Packet) -> Bool {
+  packet is :bundle(_, elements)
+    and elements.first() is some(:message(first))
+    and (first.address.text == "/dispatcher/passage" or first.address.text == "/dispatcher/replace")
+}
+
+spec fn has_good_name(request: Message) -> Bool {
+  request.strings() returns some([only]) and 1 <= only.size <= 64
+}
+
+spec fn gives_name(request: Message, name: Name) -> Bool {
+  request.strings() returns some([only]) and only == name.value
+}
+
 // The body is all of the packet that was sent, except for its first element if that's a heading.
 pub spec fn is_made_of(sent: Packet, heading: Heading?, body: Packet) -> Bool {
   named = heading else return body == sent
   sent is :bundle(time, elements)
     and elements.first() is some(:message(first))
     and first.address.text.strip_prefix("/dispatcher/") == named.verb.name
+    and gives_name(first, named.name)
     and body is :bundle(body_time, rest)
     and body_time == time
     and rest == elements[1..]

@@ -41,6 +41,13 @@ pub fn Schedule.admit(edit self, cues: [Cue], now: Moment, replaced: Name? = non
     result.due == cues.filter(cue => cue.time.is_due(now)) and is_permutation(@waiting, wanted)
   }
 
+  claim if succeeds { result.withdrawn == (old @waiting).size - kept.size }
+
+  // The old passage is never mixed with the new one.
+  claim if succeeds and replaced is some(name) {
+    every cue in @waiting { cue.passage != name or cues.has(cue) }
+  }
+
   // Cues with the same time stay in the order that they arrived.
   claim if succeeds { keeps_ties_in_order(@waiting, wanted) }
 
@@ -87,6 +94,15 @@ pub fn Schedule.take_due(edit self, now: Moment) -> List<Cue> {
 
 // Returns how many cues it removed.
 pub fn Schedule.withdraw(edit self, withdrawal: Withdrawal) -> Int {
+  claim @waiting == left_after(old @waiting, withdrawal)
+  claim result == (old @waiting).size - @waiting.size
+
+  // No cue of the passage can still go out, and no other is lost.
+  claim if withdrawal is :passage(name) {
+    (every cue in @waiting { cue.passage != name })
+      and every cue in old @waiting { cue.passage == name or @waiting.has(cue) }
+  }
+
   count = @waiting.size
   match withdrawal {
     :everything => {
@@ -103,6 +119,9 @@ pub fn Schedule.withdraw(edit self, withdrawal: Withdrawal) -> Int {
 }
 
 fn Schedule.bytes_in(self, name: Name) -> i128 {
+  claim 0 <= result <= @bytes
+  claim @bytes - result == without(@waiting, name).sum(cue => cue.size())
+
   @waiting.sum(cue => if cue.passage == name { cue.size() } else { 0 })
 }
 
@@ -114,6 +133,11 @@ pub fn Schedule.next_moment(self) -> Moment? {
 pub spec fn without(cues: [Cue], passage: Name?) -> [Cue] {
   name = passage else return cues
   cues.filter(cue => cue.passage != name)
+}
+
+pub spec fn left_after(cues: [Cue], withdrawal: Withdrawal) -> [Cue] {
+  :passage(name) = withdrawal else return []
+  without(cues, name)
 }
 
 spec fn keeps_ties_in_order(cues: [Cue], as_they_arrived: [Cue]) -> Bool {

@@ -336,6 +336,21 @@ test "only the first element of the outermost bundle is a heading" {
   })
 }
 
+// A reply has no reason for a cue that's too large, and needs none.
+test "the largest cue that can be read with a heading can be sent" {
+  socket = net.listen_udp("127.0.0.1", 9000)
+  var dispatcher = Dispatcher {
+    socket: socket.id(),
+    displays: displays.new(),
+    schedule: schedule.new(),
+  }
+
+  largest = headed("passage", "A", [wire.message("/page", ["x".repeat(65_467)])])
+  expect largest.size <= receive_limit < largest.size + 4
+  dispatcher.receive(net.fake_sender([127, 0, 0, 1], 9001), largest, Clock.now())
+  expect Udp.reply.calls.map(call => call.args.bytes) == [done("passage", "A", 1, 0)]
+}
+
 // ## Withdrawing
 
 fn withdraw(names: [Str]) -> List<u8> { wire.message("/dispatcher/withdraw", names) }

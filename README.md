@@ -3,15 +3,16 @@
 A UDP server that takes Open Sound Control 1.0 cues from a conductor's console, holds each until its
 time tag is due, and sends it as a bundle to the music stand displays that registered for its
 addresses. If a nested bundle is timed earlier than the one around it, the whole packet is refused,
-and the reason is logged to standard error.
+and the reason is logged to standard error. The console can withdraw or replace cues that are
+waiting.
 
     stet build
     tmp/main --listen 127.0.0.1:9000
 
 To serve real stands, listen on `0.0.0.0:9000`, and keep the console's clock in step with the
 server's. Use a closed network: OSC has no sign-in, so anyone who can reach the port can send cues,
-or have them sent to a forged address. SIGTERM stops the server. It saves nothing, so waiting cues
-are lost then.
+withdraw them, or have them sent to a forged address. SIGTERM stops the server. It saves nothing, so
+waiting cues are lost then.
 
 This Python registers a display, cues a page turn for a second later, and prints what it gets:
 
@@ -44,12 +45,74 @@ the server restarts.
 For each cue, a display gets one bundle, with the cue's own time tag and the messages that match any
 of its addresses. A message that was sent outside a bundle is immediate.
 
+## Stopping and restarting
+
+A packet may have a heading, as the first element of its outermost bundle. All of its cues then
+belong to the passage that the heading names. Any number of packets, from any senders, may add to a
+passage, and anyone may take one back.
+
+| Message | Where | What it does | Reply |
+|-|-|-|-|
+| `/dispatcher/passage NAME` | As a heading | Adds the packet's cues to the passage | `/dispatcher/done "passage" NAME ACCEPTED 0` |
+| `/dispatcher/replace NAME` | As a heading | Swaps the passage's waiting cues for the packet's. Either set may be empty | `/dispatcher/done "replace" NAME ACCEPTED WITHDRAWN` |
+| `/dispatcher/withdraw NAME` | Outside any bundle | Removes the passage's waiting cues | `/dispatcher/done "withdraw" WITHDRAWN` |
+| `/dispatcher/withdraw` | Outside any bundle | Removes every waiting cue, named or not | The same |
+
+- NAME is a string (`s`) of 1 to 64 bytes, compared byte for byte. Any other arguments change
+  nothing, and get `/dispatcher/refused "bad_name"`.
+- The counts are of cues, with type `i`. ACCEPTED includes those that go out at once.
+- A heading acts when its packet is handled, whatever its bundle's tag, and reaches no stand.
+- Cues that are due as the server reads a request go out first, and aren't withdrawn or counted.
+  Stands aren't told of a withdrawal.
+- A replacement has the old cues' room. Its cues go after other waiting cues with the same tag.
+- If a packet with a heading is refused, the old cues stay. The reply is
+  `/dispatcher/refused REASON NAME`, with the first that applies of `"runs_backward"`,
+  `"request_in_bundle"`, `"too_far_ahead"` and `"schedule_full"`.
+- A malformed packet gets no reply, and nor does a packet of cues with no heading.
+- Each withdrawal or replacement is logged, as in
+  `the console at "127.0.0.1:40003" withdrew 7 cues from passage A`.
+
+This goes on from the Python above. The conductor stops after three page turns of ten, starts again,
+and changes the tempo. The call for the break stays all along.
+
+```python
+def osc(address, *arguments):
+    def field(value):
+        if isinstance(value, int):
+            return struct.pack(">i", value)
+        return value.encode() + b"\0" * (4 - len(value.encode()) % 4)
+    types = "," + "".join("i" if isinstance(each, int) else "s" for each in arguments)
+    return b"".join(map(field, [address, types, *arguments]))
+
+def bundle(delay, *elements):
+    tag = int((time.time() + 2208988800 + delay) * 2**32) if delay else 1
+    sized = [struct.pack(">i", len(each)) + each for each in elements]
+    return b"".join([b"#bundle\0", struct.pack(">Q", tag), *sized])
+
+def turns(first, gap):
+    return [bundle(gap * (i + 1), osc("/violin/page", first + i)) for i in range(11 - first)]
+
+def ask(packet):
+    console.sendto(packet, server)
+    print(console.recv(65536))
+
+console.sendto(bundle(1800, osc("/all/break")), server)
+ask(bundle(0, osc("/dispatcher/passage", "A"), *turns(1, 1)))  # done "passage" "A" 10 0
+time.sleep(3.5)
+ask(osc("/dispatcher/withdraw", "A"))                          # done "withdraw" 7
+
+restart = osc("/all/restart", "B")
+ask(bundle(0, osc("/dispatcher/passage", "A"), restart, *turns(4, 1)))  # done "passage" "A" 8 0
+ask(bundle(0, osc("/dispatcher/replace", "A"), *turns(4, 2)))           # done "replace" "A" 7 7
+```
+
 ## Limits
 
 | What | At most |
 |-|-|
 | Waiting cues (a packet has one for each time that its messages are due) | 10,000, and 16 MiB in all |
 | How far a cue is timed ahead of the server's clock | 24 hours |
+| A passage's name, which takes no room in the schedule | 64 bytes |
 | Displays | 256, each with 16 addresses of 120 bytes |
 | A cue, as a bundle | 65,507 bytes |
 | Levels in a packet, counting its messages | 64 |
@@ -120,12 +183,24 @@ Proved:
   with. If its messages and its framing are valid, the parser only refuses a packet for its depth.
   Which messages count as valid, and the limit of 64 levels, are only tested.
 - **Refused whole (3).** If the bytes that arrived nest a bundle, at any depth, that's earlier than
-  the one around it, they're refused. A packet that's refused for any reason sends nothing, changes
-  neither the waiting cues nor the displays, and writes a line to the log. That the line gives the
-  right reason is only tested.
-- **Otherwise accepted.** A parsed packet of cues is only refused for backward timing, a cue that's
-  too large for a datagram, a `/dispatcher/` address in a bundle, a cue that's too far ahead, or a
-  full schedule. If it isn't, its due cues are sent at once, and the others wait.
+  the one around it, they're refused. A packet that's refused for any reason sends nothing but a
+  refusal to its sender, changes neither the waiting cues nor the displays, and writes a line to the
+  log. That the line and the reply give the right reason is only tested.
+- **Otherwise accepted.** A parsed packet of cues is only refused for a bad name, backward timing, a
+  cue that's too large for a datagram, a `/dispatcher/` address in a bundle other than its heading,
+  a cue that's too far ahead, or a full schedule. If it isn't, its due cues are sent at once, and
+  the others wait.
+- **Withdrawn exactly (8, 9).** A withdrawal or a replacement removes every waiting cue of its
+  passage, and the others keep their times and their order. A withdrawal only takes every cue if no
+  argument was read from it. The cues that were due as the request was read have left the schedule
+  by then, and a cue leaves it before any display is sent it, so none is both sent and withdrawn.
+  Reading a message's strings from its bytes is only tested.
+- **Replaced whole (10).** A replacement either changes nothing, or removes all of the old cues and
+  accepts all of the new. Its room is judged exactly as if the old ones had gone.
+- **One reply (8).** A parsed heading or withdrawal gets one reply, which goes to its sender. If
+  it's carried out, the counts are exactly the cues accepted and withdrawn. The proof leaves out a
+  heading with a cue that's too large to send, and it's only tested that no datagram has room for
+  both. Writing a reply as bytes, and the log's "withdrew" line, are only tested.
 - **At most a day ahead (7).** A packet is refused if any of its cues is more than 24 hours after
   the clock's reading as it was taken from the port. The schedule refuses no other as too far ahead,
   and the comparison is exact. The words and the two times in the log are only tested.
@@ -137,14 +212,15 @@ Proved:
   changes another display's. A display only times out once 60 seconds have passed, the cues that
   were due by then have been sent, and every datagram that had arrived by then has been handled. So
   a renewal that arrives in time counts, however busy the server is. That a silent display is then
-  dropped promptly is only tested, as is reading and answering requests.
+  dropped promptly is only tested, as is reading and answering a display's requests.
 - **Not stopped by the network (6).** The loop only ends for a shutdown, or because a read says that
   the socket is closed or the call broke. No datagram ends it, and nor does the network's report of
   an undelivered one, even when the server is behind.
 - **Within limits (6).** The waiting cues, their bytes as bundles, the displays and their addresses
   stay within their limits. That the schedule's are the numbers above is only tested.
 - No index or arithmetic in the server's own code can fail, apart from the sum that adds to the
-  schedule's bytes. That and the stack's depth are checked at run time.
+  schedule's bytes. That, the stack's depth, and that a reply's counts fit in 32 bits are checked at
+  run time.
 
 Also only tested: that parsing and matching always finish, that new datagrams are still read while
 the server is behind, that bursts fit and their losses are counted, and starting and stopping. Speed
@@ -152,8 +228,8 @@ and memory were measured by hand.
 
 - src/main.tests runs the real `main` on a simulated network and clock.
 - src/dispatcher.tests runs the loop under unbroken traffic, slow or blocked sends, socket failures
-  and a clock that's set, and compares it with a plain model on generated registrations, packets and
-  waits.
+  and a clock that's set, and compares it with a plain model on generated registrations, packets,
+  withdrawals, replacements and waits.
 - src/osc/pattern.tests compares pattern matching with a slow matcher.
 - test/largest.py runs the built server at each limit, with real sockets, bursts and damaged
   packets.

@@ -1,7 +1,8 @@
 # Notes
 
 ## Open questions about the spec
-None.
+- May a delay move a cue to more than 24 hours ahead? The ticket for delays gives MS no upper limit,
+  and doesn't mention rule 7. We kept the rule, so such a delay is refused as `"too_far_ahead"`.
 
 ## Rules that must always hold
 1. No cue reaches my stand before its time.
@@ -22,6 +23,9 @@ None.
 9. Withdrawing or replacing a passage leaves none of its old cues waiting, and leaves every other
    cue with its time and its order.
 10. A replacement happens whole or not at all.
+11. A delay moves all of a passage's waiting cues by the same amount, or none of them, and leaves
+    every other cue with its time and its order.
+12. A delayed cue reaches my stand once, and never before its new time.
 
 ## Other rules
 - An immediate bundle inside a timed one is earlier, so its packet is refused, even if the timed one
@@ -31,24 +35,29 @@ None.
 - There's no sign-in. Anyone who can reach the port may send cues and register.
 - A cue goes to the displays that are registered when it's due. If none wants any of it, that's
   logged, and it isn't kept for a display that registers later.
-- Cues with the same time go out in the order that they arrived, each packet's as its own bundle.
+- Cues with the same time go out in the order that they arrived, each packet's as its own bundle. A
+  delayed cue counts as arriving with its latest delay.
 - A new cue that's immediate or overdue doesn't overtake the waiting cues that are due, however many
   there are.
 - Cues that are due together aren't spaced out, so a stand can lose some if its buffer is too small.
 - A blocked send may hold up the other stands.
 - Time tags end on 7 February 2036. One that has wrapped around is read as a time since 1900, so
-  it's overdue.
+  it's overdue. A delay that would wrap a tag is refused, since its cue would go out early. That
+  reason comes before being too far ahead.
 - A waiting cue follows the server's wall clock, and notices within 100 ms if that's set. A
   registration's 60 seconds don't depend on it.
 - A busy server doesn't drop a display until it has caught up, since a renewal may be among the
   datagrams that it hasn't read. So a silent display may get cues for longer than its 60 seconds.
 - A waiting cue is kept however far the clock is set back, unless it's withdrawn.
 - A cue that falls due after the server has taken a withdrawal or a replacement from the port, while
-  it's still sending a backlog, is withdrawn.
+  it's still sending a backlog, is withdrawn. After a delay, such a cue is moved.
 - The 24 hours count from the clock's reading as the server takes the packet from the port, before
   it sends any cues that are due. A bundle with no message anywhere in it is never too far ahead.
+- A delay accepts its cues anew, so their 24 hours count from the delay, and not from when they
+  first arrived. A delay with no cue to move is never too far ahead.
 - A packet that's too far ahead gets one line in the log, with the words "more than 24 hours ahead",
-  the time of its latest cue, and that reading of the clock.
+  the time of its latest cue, and that reading of the clock. So does a delay, with the time that its
+  latest cue would have had.
 - The log gives one reason for a refusal. Being malformed comes first, then a bad name, then another
   fault in the packet itself, such as backward timing or a `/dispatcher/` address in a bundle, then
   being too far ahead, then a full schedule.

@@ -45,6 +45,21 @@ pub fn Message.strings(self) -> List<List<u8>>? fails Malformed {
   strings
 }
 
+// Returns the arguments, or none unless they are all strings and integers.
+pub fn Message.arguments(self) -> List<Argument>? fails Malformed {
+  var input = cursor.new(@bytes), arguments = List<Argument>()
+  _ = read_string(edit input)
+  for tag in read_type_tags(edit input) {
+    match tag {
+      's' => arguments.push(:string(read_string(edit input)))
+      'i' => arguments.push(:int(i32.wrap(input.be32() catch _ { fail :truncated })))
+      else => return none
+    }
+  }
+
+  arguments
+}
+
 // Older senders leave the type tags out, which is harmless if there are no arguments.
 fn read_type_tags(edit input: Cursor) -> [u8] fails Malformed {
   if input.is_at_end() { return [] }
@@ -98,7 +113,7 @@ fn skip_padding(edit input: Cursor, field_size: Int) fails Malformed {
 // Every field takes a multiple of four bytes.
 fn padding_after(field_size: Int) -> Int { (4 - field_size.floor_mod(4)) % 4 }
 
-// The types of argument that the server's own messages have.
+// The types of argument that the server's own requests and replies have.
 pub type Argument = string([u8]) | int(i32)
 
 pub fn write(address: Str, arguments: [Argument]) -> List<u8> {

@@ -69,3 +69,12 @@ test "integers are written beside strings, as in OSC 1.0's example" {
     "hello\0\0\0",
   ])
 }
+
+test "strings and integers are read back in their order, with their signs" (number: i32) {
+  arguments: List<Argument> = [:int(number), :string("four"), :int(-500), :string("")]
+  expect read(write("/a", arguments)).arguments() == some(arguments)
+}
+
+test "no other type is read as a string or an integer" {
+  expect read("/a\0\0,{each("f", "c", "r", "m", "S", "b")}\0\0\0\0\0\0").arguments() is none
+}

@@ -2,6 +2,7 @@
 // it gets.
 import ./osc/message { Message }
 import ./osc/packet { Packet }
+import ./osc/time_tag { Milliseconds }
 
 // An OSC string, which needn't be UTF-8.
 pub type NameBytes = List<u8> where 1 <= it.size <= 64
@@ -65,6 +66,8 @@ fn name_in(request: Message) -> Name? fails BadName {
     else => fail BadName {}
   }
 }
+
+pub data Delay { name: Name, ms: Milliseconds }
 
 // A reply gives its reason by the case's name.
 pub type Reason = runs_backward | request_in_bundle | too_far_ahead | schedule_full

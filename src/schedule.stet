@@ -1,7 +1,7 @@
 // The cues that are waiting for their time.
 import ./cues { Cue }
 import ./osc/time_tag { TimeTag }
-import ./passages { Name, Withdrawal }
+import ./passages { Delay, Name, Withdrawal }
 
 // No rehearsal needs a cue held for longer, so one that's further ahead comes from a wrong clock.
 const max_wait = 24h
@@ -15,6 +15,8 @@ pub data TooFarAhead { latest: TimeTag, now: Moment }
 pub fn TooFarAhead.reason(self) -> LogLine {
   "its latest cue ({@latest}) is more than 24 hours ahead of the server's clock ({@now})"
 }
+
+pub type DelayTooLong = past_last_tag | too_far_ahead(TooFarAhead)
 
 pub type Schedule { limits: Limits, pub readonly waiting: List<Cue> = [], bytes: Size = 0 }
   claim every i in 0..@waiting.size, j in 0..i { @waiting[j].time <= @waiting[i].time }
@@ -116,6 +118,23 @@ pub fn Schedule.withdraw(edit self, withdrawal: Withdrawal) -> Int {
   }
 
   count - @waiting.size
+}
+
+// Moves all of a passage's cues, or else changes nothing. Returns how many it moved.
+pub fn Schedule.delay(edit self, delay: Delay, now: Moment) -> Int fails DelayTooLong {
+  moved = @waiting.filter(cue => cue.passage == delay.name).map(cue => Cue {
+    ..cue,
+    time: cue.time.later_by(delay.ms) else fail DelayTooLong.past_last_tag,
+  })
+
+  latest = moved.last()?.time else return 0
+  if not latest.is_due(now + max_wait) { fail :too_far_ahead(TooFarAhead { latest, now }) }
+
+  // The sort is stable, so the moved cues go after the others that have their time.
+  @waiting.retain(cue => cue.passage != delay.name)
+  @waiting.extend(moved)
+  @waiting.sort_by(cue => cue.time)
+  moved.size
 }
 
 fn Schedule.bytes_in(self, name: Name) -> i128 {

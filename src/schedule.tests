@@ -1,5 +1,5 @@
 import ./osc/message
-import ./osc/time_tag { immediately }
+import ./osc/time_tag { Milliseconds, immediately }
 import ./wire
 
 fn at(second: Int) -> Moment { Moment.from_seconds(second) }
@@ -68,6 +68,49 @@ test "a replacement has just the room of the cues that it replaces, in cues and 
   expect schedule.waiting == [stale, other, stale]
   expect schedule.admit([fresh, fresh], at(5), stale.passage) == Admitted { due: [], withdrawn: 2 }
   expect schedule.waiting == [other, fresh, fresh]
+}
+
+fn delay_of(name: Str, ms: Milliseconds) -> Delay {
+  Delay { name: Frozen.of(passages.NameBytes(copy name.bytes)), ms }
+}
+
+test "delayed cues keep their order and their room, and go after the others with their time" {
+  var schedule = new(each(Limits { cues: 5 }, Limits { bytes: 5 * 28 }))
+  passage_from = [10, 20].map(first => {
+    [(first, "b"), (first, "a"), (first + 5, "c")].map(
+      ((second, name)) => cue_at(second, name).in_passage("A")
+    )
+  })
+
+  (plain, other) = (cue_at(20, "d"), cue_at(22, "e").in_passage("B"))
+  _ = schedule.admit(passage_from[0] + [plain, other], at(5))
+  expect schedule.delay(delay_of("A", 10_000), at(5)) == 3
+  moved = passage_from[1]
+  expect schedule.waiting == [plain, moved[0], moved[1], other, moved[2]]
+  expect schedule.admit([plain], at(5)) fails Full {}
+}
+
+test "a delay moves nothing if its last cue would be more than 24 hours ahead" {
+  var schedule = new()
+  cues: List<Cue> = [cue_at(10, "a").in_passage("A"), cue_at(20, "b").in_passage("A")]
+  _ = schedule.admit(cues, at(5))
+  too_far = TooFarAhead { latest: cue_at(86_406, "b").time, now: at(5) }
+  expect schedule.delay(delay_of("A", 86_386_000), at(5)) fails :too_far_ahead(too_far)
+  expect schedule.waiting == cues
+  expect schedule.delay(delay_of("A", 86_386_000), at(6)) == 2
+}
+
+test "a delay moves nothing if its last cue's tag would wrap around" {
+  last_second = 2_085_978_495
+  var schedule = new()
+  cues = [last_second - 5, last_second].map(second => cue_at(second, "a").in_passage("A"))
+  _ = schedule.admit(cues, at(last_second - 10))
+  expect schedule.delay(
+    delay_of("A", each(1000, 2_147_483_647)),
+    at(last_second - 10),
+  ) fails :past_last_tag
+  expect schedule.waiting == cues
+  expect schedule.delay(delay_of("A", 999), at(last_second - 10)) == 2
 }
 
 type Second = Int where 0 <= it <= 5

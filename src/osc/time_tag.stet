@@ -23,6 +23,14 @@ pub fn TimeTag.is_due(self, now: Moment) -> Bool {
   @moment() <= now
 }
 
+pub type Milliseconds = Int where 1 <= it < 1 << 31  // any positive OSC integer
+
+// Rounds up to a whole unit, so that a cue can't be early. Returns none if the tags end before
+// then.
+pub fn TimeTag.later_by(self, ms: Milliseconds) -> TimeTag? {
+  TimeTag(try u64(self).checked_add(u64((ms * units_per_second).ceil_div(1000))))
+}
+
 // Compares the two times exactly, with no rounding. 1900 to 1969 had 17 leap days.
 pub spec fn TimeTag.has_come(self, now: Moment) -> Bool {
   micros_since_1900 = now.micros() + (70 * 365 + 17) * 86_400 * 1_000_000

@@ -12,3 +12,14 @@ test "a tag between two microseconds is due at the later one" {
 }
 
 test "a tag is due at its own time" { expect TimeTag(0x83aa7e80_00000000).is_due(Moment.epoch()) }
+
+test "a later tag is rounded up to a whole unit, and only if it has to be" {
+  expect TimeTag(5).later_by(1) == TimeTag(5 + 4_294_968)
+  expect TimeTag(5).later_by(2500) == TimeTag(0x2_80000005)
+  expect TimeTag(0).later_by(2_147_483_647) == TimeTag(9_223_372_032_559_809)
+}
+
+test "a later tag never wraps around" {
+  expect TimeTag(0xfffffffe_ffffffff).later_by(1000) == TimeTag(u64.max_value())
+  expect TimeTag(0xffffffff_00000000).later_by(1000) is none
+}

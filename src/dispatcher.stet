@@ -5,9 +5,9 @@ import ./cues { Cue, RunsBackward }
 import ./displays { Displays }
 import ./osc/message { Malformed, Message }
 import ./osc/packet { Packet }
-import ./passages { BadName, Heading, Reply, Withdrawal }
+import ./passages { BadDelay, BadName, Delay, Heading, Reply, Withdrawal }
 import ./requests { UnknownRequest, name_of }
-import ./schedule { Full, Schedule, TooFarAhead }
+import ./schedule { DelayTooLong, Full, Schedule, TooFarAhead }
 
 // No UDP datagram is larger, so none is dropped without a line in the log.
 const receive_limit = 65_535
@@ -219,7 +219,7 @@ fn Dispatcher.receive(edit self, sender: net.Peer, datagram: [u8], now: Moment) 
     }
   }
 
-  // A heading or a withdrawal gets one reply, and only its sender does. Other cues get none.
+  // A heading, a withdrawal or a delay gets one reply, to its sender alone. Other cues get none.
   claim before Dispatcher.reply(_, peer) { peer == sender and Dispatcher.reply never called }
   claim before Dispatcher.reply { packet.read(datagram) returns sent and wants_reply(sent) }
   claim if packet.read(datagram) returns sent and wants_reply(sent) {
@@ -241,10 +241,13 @@ fn Dispatcher.receive(edit self, sender: net.Peer, datagram: [u8], now: Moment) 
       Malformed(malformed) => malformed.reason
       UnknownRequest(_) => "it isn't a request that the server knows"
       BadName(_) => "a passage's name must be the only argument, and a string of 1 to 64 bytes"
+      BadDelay(_) => "a delay takes just a name of 1 to 64 bytes, and an integer of 1 or more"
       RunsBackward(backward) => backward.reason()
       Unsendable(:too_large) => "as a bundle it wouldn't fit in a datagram"
       Unsendable(:request_in_bundle) => "a request to the server can't be in a bundle"
       TooFarAhead(too_far) => too_far.reason()
+      DelayTooLong(:past_last_tag) => "the passage would run past the last time tag, in 2036"
+      DelayTooLong(:too_far_ahead(too_far)) => "once the passage is moved, {too_far.reason()}"
       Full(_) => "too many cues are waiting"
     }
 
@@ -253,10 +256,13 @@ fn Dispatcher.receive(edit self, sender: net.Peer, datagram: [u8], now: Moment) 
     reply: Reply? = match e {
       Malformed(_) | UnknownRequest(_) => none
       BadName(_) => :bad_name
+      BadDelay(_) => :refused_delay(:bad_delay)
       RunsBackward(_) => passages.refusal(heading, :runs_backward)
       Unsendable(:too_large) => none  // No datagram has room for both such a cue and a heading.
       Unsendable(:request_in_bundle) => passages.refusal(heading, :request_in_bundle)
       TooFarAhead(_) => passages.refusal(heading, :too_far_ahead)
+      DelayTooLong(:past_last_tag) => :refused_delay(:past_last_tag)
+      DelayTooLong(:too_far_ahead(_)) => :refused_delay(:too_far_ahead)
       Full(_) => passages.refusal(heading, :schedule_full)
     }
 
@@ -268,7 +274,9 @@ fn Dispatcher.receive(edit self, sender: net.Peer, datagram: [u8], now: Moment) 
 spec fn was_refused(dispatcher: Dispatcher, earlier: Dispatcher) -> Bool {
   Dispatcher.send_cue never called
     and Udp.reply.calls.size == Dispatcher.reply.calls.size
-    and (every Dispatcher.reply(_, _, reply) returned _ { reply is :refused(_, _) | :bad_name })
+    and (every Dispatcher.reply(_, _, reply) returned _ {
+      reply is :refused(_, _) | :refused_delay(_) | :bad_name
+    })
     and identical(dispatcher, earlier)
     and Log.line called
 }
@@ -305,6 +313,7 @@ fn Dispatcher.accept(edit self, sender: net.Peer, heading: Heading?, packet: Pac
   claim before Dispatcher.reply(_, _, reply) {
     kept = schedule.without(old @schedule.waiting, passages.replaced_by(heading))
     is_withdrawal(packet)
+      or is_delay(packet)
       or (reply is :done(named, accepted, withdrawn)
         and heading == named
         and cues.split(packet, named.name) returns new_cues
@@ -313,7 +322,7 @@ fn Dispatcher.accept(edit self, sender: net.Peer, heading: Heading?, packet: Pac
   }
 
   // A display's request leaves the waiting cues alone, and anything else leaves the displays alone.
-  claim if is_request(packet) and not is_withdrawal(packet) {
+  claim if is_request(packet) and not is_withdrawal(packet) and not is_delay(packet) {
     identical(@schedule, old @schedule)
   } else {
     identical(@displays, old @displays)
@@ -321,6 +330,7 @@ fn Dispatcher.accept(edit self, sender: net.Peer, heading: Heading?, packet: Pac
 
   if packet is :message(request) and requests.is_request(request.address.text) {
     if passages.withdrawal_in(request) is some(withdrawal) { return @withdraw(sender, withdrawal) }
+    if passages.delay_in(request) is some(delay) { return @delay(sender, delay, now) }
     return @answer(sender, request)
   }
 
@@ -356,8 +366,18 @@ fn log_withdrawal(sender: net.Peer, withdrawal: Withdrawal, count: Int) {
     :passage(name) => "passage {name.utf8_lossy()}"
   }
 
-  noun = if count == 1 { "cue" } else { "cues" }
-  Log.line("the console at {name_of(sender)} withdrew {count} {noun} from {source}")
+  Log.line("the console at {name_of(sender)} withdrew {count_of_cues(count)} from {source}")
+}
+
+fn Dispatcher.delay(edit self, sender: net.Peer, delay: Delay, now: Moment) {
+  count = @schedule.delay(delay, now)
+  moved: LogLine = "{count_of_cues(count)} of passage {delay.name.utf8_lossy()}"
+  Log.line("the console at {name_of(sender)} delayed {moved} by {delay.ms} ms")
+  @reply(sender, :delayed(delay.name, count))
+}
+
+fn count_of_cues(count: Int) -> LogLine {
+  if count == 1 { "1 cue" } else { "{count} cues" }
 }
 
 fn Dispatcher.reply(self, sender: net.Peer, reply: Reply) {
@@ -437,8 +457,12 @@ spec fn is_withdrawal(packet: Packet) -> Bool {
   packet is :message(message) and message.address.text == "/dispatcher/withdraw"
 }
 
+spec fn is_delay(packet: Packet) -> Bool {
+  packet is :message(message) and message.address.text == "/dispatcher/delay"
+}
+
 spec fn wants_reply(packet: Packet) -> Bool {
-  passages.has_heading(packet) or is_withdrawal(packet)
+  passages.has_heading(packet) or is_withdrawal(packet) or is_delay(packet)
 }
 
 // The cue fits in a UDP datagram as one bundle, and holds no request.

@@ -1,5 +1,5 @@
-// The messages by which a console names a passage of cues or takes one back, and the replies that
-// it gets.
+// The messages by which a console names a passage of cues, takes one back or delays one, and the
+// replies that it gets.
 import ./osc/message { Message }
 import ./osc/packet { Packet }
 import ./osc/time_tag { Milliseconds }
@@ -69,13 +69,29 @@ fn name_in(request: Message) -> Name? fails BadName {
 
 pub data Delay { name: Name, ms: Milliseconds }
 
+pub data BadDelay {}
+
+// Returns none unless the message asks for a delay.
+pub fn delay_in(request: Message) -> Delay? fails BadDelay {
+  if request.address.text != "/dispatcher/delay" { return none }
+  arguments = request.arguments() catch _ { fail BadDelay {} }
+  some([:string(name), :int(ms)]) = arguments else fail BadDelay {}
+  Delay {
+    name: Frozen.of(NameBytes.of(name) else fail BadDelay {}),
+    ms: Milliseconds.of(ms) else fail BadDelay {},
+  }
+}
+
 // A reply gives its reason by the case's name.
 pub type Reason = runs_backward | request_in_bundle | too_far_ahead | schedule_full
+pub type DelayReason = bad_delay | past_last_tag | too_far_ahead
 
 pub type Reply =
   | done(heading: Heading, accepted: Int, withdrawn: Int)
   | withdrew(count: Int)
+  | delayed(name: Name, count: Int)
   | refused(reason: Reason, name: Name)
+  | refused_delay(reason: DelayReason)
   | bad_name
 
 // A packet of cues with no heading gets no reply.
@@ -91,8 +107,11 @@ pub fn Reply.bytes(self) -> List<u8> {
     ])
     :withdrew(withdrawn) =>
       message.write("/dispatcher/done", [:string("withdraw"), :int(count(withdrawn))])
+    :delayed(name, moved) =>
+      message.write("/dispatcher/done", [:string("delay"), :string(name), :int(count(moved))])
     :refused(reason, name) =>
       message.write("/dispatcher/refused", [:string(reason.name), :string(name)])
+    :refused_delay(reason) => message.write("/dispatcher/refused", [:string(reason.name)])
     :bad_name => message.write("/dispatcher/refused", [:string("bad_name")])
   }
 }

@@ -6,7 +6,7 @@ fn padded(text: Str) -> Text { text + "\0".repeat(4 - text.size % 4) }
 pub fn message(address: Str, strings: [Str] = [], integers: [Int] = []) -> List<u8> {
   type_tags = ",{"s".repeat(strings.size)}{"i".repeat(integers.size)}"
   arguments = strings.map(string => padded(string)).join("")
-  numbers = integers.flat_map(integer => concat([u32(integer).be_bytes()]))
+  numbers = integers.flat_map(integer => concat([u32.wrap(i32(integer)).be_bytes()]))
   concat([padded(address), padded(type_tags), arguments, numbers])
 }
 

@@ -765,6 +765,29 @@ test "whenever a withdrawal comes, each cue reaches every stand, or none and is 
   })
 }
 
+test "whenever a delay comes, each cue reaches every stand once, at its old time or its new one" {
+  offset = 1ms * each(-1..30)
+  with_slow_server(() => {
+    (stands, console) = (List.filled_by(3, _ => connect_stand()), connect())
+    start = Clock.now() + 1s
+    times = List.filled_by(8, i => start + 4ms * i)
+    pages = List.filled_by(8, i => page_at(times[i], i))
+    add_to("A", console, pages)
+    sleep_until(start + offset)
+    send(console, delay_by("A", 5000))
+
+    sleep_until(start + 1s)
+    sent = receive_all(stands[0])
+    expect sent == pages[..sent.size] and sent.size >= times.count(time => time <= start + offset)
+    for stand in stands[1..] { expect receive_all(stand) == sent }
+    expect receive_all(console) == [delayed("A", 8 - sent.size)]
+
+    sleep_until(start + 6s)
+    moved = List.filled_by(8, i => page_at(times[i] + 5s, i))
+    for stand in stands { expect receive_all(stand) == moved[sent.size..] }
+  })
+}
+
 test "an overdue cue doesn't wait for the end of a passage that the server is behind on" {
   with_slow_server(() => {
     stand = connect_stand()
@@ -935,6 +958,7 @@ type Ticks = Int where -1 <= it <= 3  // from now, so some are overdue
 type Topic = page | bow
 type Element = note(Topic) | nested(Ticks, List<Element>)
 type Passage = intro | coda
+type Pause = Int where 0 <= it <= 2  // in ticks, and a delay by none is refused
 
 type Step =
   | register(Stand, List<Topic>)
@@ -942,6 +966,7 @@ type Step =
   | cue(Ticks, List<Element>)
   | headed(is_replacement: Bool, passage: Passage, ticks: Ticks, elements: List<Element>)
   | withdraw(Passage?)
+  | delay(Passage, Pause)
   | wait
 
 type Steps = List<Step> where it.size <= 24
@@ -1017,6 +1042,19 @@ fn Model.withdraw(edit self, passage: Passage?) -> Int {
   count - @waiting.sum(notes => count_cues(notes))
 }
 
+// Moves a passage's notes later, as if they had just arrived, and returns how many cues they make.
+fn Model.delay(edit self, passage: Passage, pause: Pause) -> Int {
+  moved = @waiting.map(notes => {
+    notes
+      .filter(note => note.passage == passage)
+      .map(note => Note { ..note, due: note.due + pause })
+  })
+
+  count = @withdraw(passage)
+  @waiting.extend(moved.filter(notes => not notes.is_empty()))
+  count
+}
+
 // Takes a step in both the server and the model.
 fn Model.act(edit self, step: Step, console: net.Socket, stands: [net.Socket]) {
   match step {
@@ -1059,6 +1097,16 @@ fn Model.act(edit self, step: Step, console: net.Socket, stands: [net.Socket]) {
       count = @withdraw(passage)
       @owed_to_console.push(withdrew(count))
     }
+    :delay(passage, pause) => {
+      send(console, delay_by(passage.name, (tick * pause).ms()))
+      reply = if pause == 0 {
+        refused(["bad_delay"])
+      } else {
+        delayed(passage.name, @delay(passage, pause))
+      }
+
+      @owed_to_console.push(reply)
+    }
     :wait => {
       @now += 1
       sleep_until(@start + tick * @now)
@@ -1068,19 +1116,26 @@ fn Model.act(edit self, step: Step, console: net.Socket, stands: [net.Socket]) {
   @send_what_is_due()
 }
 
+fn Model.check(edit self, step: Step, console: net.Socket, stands: [net.Socket]) {
+  @act(step, console, stands)
+  for stand in 0..2 {
+    expect receive_all(stands[stand]) == replace(edit @owed[stand], [])
+  }
+
+  expect receive_all(console) == replace(edit @owed_to_console, [])
+}
+
 fn compare_with_model(steps: [Step]) {
   with_server(() => {
     stands = List.filled_by(2, _ => connect())
     console = connect()
     var model = Model { start: Clock.now() }
     opening: List<Step> = [:register(0, [:page, :bow]), :register(1, [:bow])]
-    for step in opening + steps + List.filled(3, Step.wait) {
-      model.act(step, console, stands)
-      for stand in 0..2 {
-        expect receive_all(stands[stand]) == replace(edit model.owed[stand], [])
-      }
+    for step in opening + steps + List.filled(3, Step.wait) { model.check(step, console, stands) }
 
-      expect receive_all(console) == replace(edit model.owed_to_console, [])
+    // Delayed cues can outlast that, and the stands' leases.
+    while model.waiting.any(notes => not notes.is_empty()) {
+      for step in opening + [Step.wait] { model.check(step, console, stands) }
     }
   })
 }
@@ -1099,6 +1154,7 @@ test "any three steps on two passages agree with the model" {
     :headed(true, :intro, 2, notes),  // This one runs backward.
     :withdraw(:intro),
     :withdraw(none),
+    :delay(:intro, 1),
     :wait,
   ]
 

@@ -298,6 +298,20 @@ test "of consoles that replace a passage at once, just one's cues are left, and 
   })
 }
 
+test "the delays of consoles that send at once all add up" {
+  with_server(() => {
+    register("violin", ["/page"])
+    start = now()
+    packet = bundle(tag_in(10s), [message("/dispatcher/passage", ["A"]), page(1)])
+    expect send("console", packet) == message("/dispatcher/done", ["passage", "A"], [1, 0])
+    delays = [1000, 2000, 4000].map(ms => message("/dispatcher/delay", ["A"], [ms]))
+    replies = simulate(only: [], () => tasks.map_index(3, i => send("console-{i}", delays[i], 1s)))
+    expect replies == List.filled(3, message("/dispatcher/done", ["delay", "A"], [1]))
+    expect receive_at("violin", start + 17s) == bundle(wire.tag_at(start + 17s), [page(1)])
+    expect receive("violin", 10s).is_empty()
+  })
+}
+
 test "a shutdown neither waits for a cue nor sends it early" {
   with_server(() => {
     register("violin", ["/page"])

@@ -232,6 +232,50 @@ def a_full_schedule_is_withdrawn_or_replaced():
         assert logged("cues still waiting: %d\n" % len(cues)) == 1
 
 
+def delay(console, name, ms):
+    console.send(b"".join(map(padded, ["/dispatcher/delay", ",si", name])) + struct.pack(">i", ms))
+    return console.recv(65536)
+
+
+def a_full_schedule_is_delayed():
+    name, other, note = "n" * 64, "n" * 63 + "o", message("/a")
+    cues = [bundle(tag_in(3600 + i), [note]) for i in range(2000)]
+    most_cues = [(name, cues, 2000)] * 5
+    interleaved = [(name, cues[:1000], 1000), (other, cues[:1000], 1000)] * 5
+    most_bytes = [(name, [note] * 5449, 1)] * 256 + [(name, [note] * 2814, 1)]
+    for packets in most_cues, interleaved, most_bytes:
+        total = sum(count for _, _, count in packets)
+        moved = sum(count for passage, _, count in packets if passage == name)
+        with server() as console:
+            tag = tag_in(1800)
+            for passage, elements, count in packets:
+                accepted = done("passage", passage, count, 0)
+                assert send_headed(console, "passage", passage, tag, elements) == accepted
+            start = time.monotonic()
+            for _ in range(100):
+                assert delay(console, name, 1500) == done("delay", name, moved)
+            each = (time.monotonic() - start) * 10
+            print("delaying %d cues of %d: %.2f ms" % (moved, total, each))
+            too_far = message("/dispatcher/refused", "too_far_ahead")
+            assert delay(console, name, 2**31 - 1) == too_far
+            full = message("/dispatcher/refused", "schedule_full", "B")
+            assert send_headed(console, "passage", "B", tag, [note]) == full
+        assert logged("delayed %d cues" % moved) == logged("delayed") == 100
+        assert logged("cues still waiting: %d\n" % total) == 1
+
+
+def a_delayed_cue_is_on_time():
+    page = message("/page")
+    with server() as console:
+        stand = display("/page")
+        tag = tag_in(2)
+        assert send_headed(console, "passage", "A", tag, [page]) == done("passage", "A", 1, 0)
+        assert delay(console, "A", 500) == done("delay", "A", 1)
+        assert stand.recv(65536) == bundle(tag + 2**31, [page])
+        assert tag_in(0) >= tag + 2**31
+    assert logged("cues still waiting: 0\n") == 1
+
+
 def a_burst_that_fits_the_buffer_all_arrives():
     # The stand asks for the same buffer as the server. Linux reports twice what it allows, so this
     # is 8,192 cues if net.core.rmem_max is 4 MiB, and 416 if it's 212,992.
@@ -295,6 +339,8 @@ a_server_that_is_behind_reads_the_largest_cue()
 a_full_schedule_refuses_only_what_would_wait()
 a_wrong_date_does_not_fill_the_schedule()
 a_full_schedule_is_withdrawn_or_replaced()
+a_full_schedule_is_delayed()
+a_delayed_cue_is_on_time()
 a_burst_that_fits_the_buffer_all_arrives()
 the_log_counts_what_a_burst_loses()
 damaged_packets_do_no_harm()

@@ -61,6 +61,11 @@ pub fn serve(socket: net.Socket) -> Bool {
     last Clock.now() returned now and every cue in held.waiting { not cue.time.has_come(now) }
   }
 
+  // Nor is it there to be delayed.
+  claim before Schedule.delay(held, _, now) {
+    last Clock.now() returned now and every cue in held.waiting { not cue.time.has_come(now) }
+  }
+
   // Each datagram is handled as it arrived, before the next is read.
   claim never uses Udp.receive except [listen]
   claim before listen(_, into) {
@@ -284,7 +289,9 @@ spec fn was_refused(dispatcher: Dispatcher, earlier: Dispatcher) -> Bool {
 // Every check comes before the first send, so that no stand acts on part of a refused packet.
 fn Dispatcher.accept(edit self, sender: net.Peer, heading: Heading?, packet: Packet, now: Moment) {
   claim if cues.runs_backward(packet) { fails }
-  claim if fails { Udp.reply never called and identical(self, old self) }
+  claim if fails {
+    Udp.reply never called and Dispatcher.reply never called and identical(self, old self)
+  }
 
   // Cues are only refused if one of them can't be sent or the schedule won't admit them. Otherwise
   // none is more than a day ahead, those that are due go out now, and the others wait.
@@ -306,6 +313,12 @@ fn Dispatcher.accept(edit self, sender: net.Peer, heading: Heading?, packet: Pac
   claim if packet is :message(request)
       and passages.withdrawal_in(request) returns some(withdrawal) {
     succeeds and @schedule.waiting == schedule.left_after(old @schedule.waiting, withdrawal)
+  }
+
+  // So is a delay, unless one of its cues couldn't wait that long.
+  claim if packet is :message(request) and passages.delay_in(request) returns some(delay) {
+    fails == schedule.is_too_long(delay, old @schedule.waiting, now)
+      and (fails or schedule.is_delayed(@schedule.waiting, old @schedule.waiting, delay))
   }
 
   // The reply to a heading counts all of the packet's cues, and just those that it displaced.
@@ -370,6 +383,17 @@ fn log_withdrawal(sender: net.Peer, withdrawal: Withdrawal, count: Int) {
 }
 
 fn Dispatcher.delay(edit self, sender: net.Peer, delay: Delay, now: Moment) {
+  // All that's sent is one reply, which counts exactly the passage's cues.
+  claim if succeeds {
+    Udp.reply.calls.size == 1 and Dispatcher.reply called and Log.line called
+  }
+
+  claim every Dispatcher.reply(_, _, reply) returned _ {
+    reply is :delayed(name, counted)
+      and name == delay.name
+      and counted == schedule.within(old @schedule.waiting, name).size
+  }
+
   count = @schedule.delay(delay, now)
   moved: LogLine = "{count_of_cues(count)} of passage {delay.name.utf8_lossy()}"
   Log.line("the console at {name_of(sender)} delayed {moved} by {delay.ms} ms")

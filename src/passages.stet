@@ -73,6 +73,19 @@ pub data BadDelay {}
 
 // Returns none unless the message asks for a delay.
 pub fn delay_in(request: Message) -> Delay? fails BadDelay {
+  claim (fails or result is not none) == (request.address.text == "/dispatcher/delay")
+  claim if request.arguments() returns some([:string(name), :int(ms)])
+      and 1 <= name.size <= 64
+      and ms >= 1 {
+    succeeds
+  }
+
+  claim if succeeds and result is some(delay) {
+    request.arguments() returns some([:string(name), :int(ms)])
+      and name == delay.name.value
+      and ms == delay.ms
+  }
+
   if request.address.text != "/dispatcher/delay" { return none }
   arguments = request.arguments() catch _ { fail BadDelay {} }
   some([:string(name), :int(ms)]) = arguments else fail BadDelay {}

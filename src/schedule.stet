@@ -122,6 +122,21 @@ pub fn Schedule.withdraw(edit self, withdrawal: Withdrawal) -> Int {
 
 // Moves all of a passage's cues, or else changes nothing. Returns how many it moved.
 pub fn Schedule.delay(edit self, delay: Delay, now: Moment) -> Int fails DelayTooLong {
+  spec passage = within(old @waiting, delay.name)
+  claim fails == is_too_long(delay, old @waiting, now)
+  claim if fails { identical(self, old self) }
+  claim if succeeds {
+    result == passage.size and is_delayed(@waiting, old @waiting, delay)
+  }
+
+  // No cue is lost or doubled, none comes due early, and none is put over a day ahead.
+  claim @waiting.size == (old @waiting).size
+  claim if every cue in old @waiting { not cue.time.has_come(now) } {
+    every cue in @waiting { not cue.time.has_come(now) }
+  }
+
+  claim every cue in @waiting { (old @waiting).has(cue) or cue.time.has_come(now + 24h) }
+
   moved = @waiting.filter(cue => cue.passage == delay.name).map(cue => Cue {
     ..cue,
     time: cue.time.later_by(delay.ms) else fail DelayTooLong.past_last_tag,
@@ -130,11 +145,59 @@ pub fn Schedule.delay(edit self, delay: Delay, now: Moment) -> Int fails DelayTo
   latest = moved.last()?.time else return 0
   if not latest.is_due(now + max_wait) { fail :too_far_ahead(TooFarAhead { latest, now }) }
 
-  // The sort is stable, so the moved cues go after the others that have their time.
-  @waiting.retain(cue => cue.passage != delay.name)
-  @waiting.extend(moved)
-  @waiting.sort_by(cue => cue.time)
+  kept = @waiting.filter(cue => cue.passage != delay.name)
+  prove moved == passage.map(cue => postponed(cue, delay))
+  prove moved.sum(cue => cue.size()) == passage.sum(cue => cue.size())
+  prove @bytes == (kept + moved).sum(cue => cue.size())
+  @waiting = merge(kept, moved)
   moved.size
+}
+
+// Joins two lists that are in order of time. A moved cue goes after the kept ones with its time.
+fn merge(kept: [Cue], moved: [Cue]) -> List<Cue> {
+  proved require is_in_order(kept), is_in_order(moved)
+  claim is_in_order(result) and is_permutation(result, kept + moved)
+  claim keeps_ties_in_order(result, kept + moved)
+  claim every name: Name {
+    if are_apart(kept, moved, name) {
+      without(result, name) == kept and within(result, name) == moved
+    }
+  }
+
+  var merged = List<Cue>(), k = 0, m = 0
+  while k < kept.size or m < moved.size {
+    invariant 0 <= k <= kept.size and 0 <= m <= moved.size
+    invariant is_in_order(merged) and is_permutation(merged, kept[..k] + moved[..m])
+    invariant if k < kept.size {
+      every cue in merged { cue.time <= kept[k].time }
+    }
+
+    invariant if m < moved.size {
+      every cue in merged { cue.time <= moved[m].time }
+    }
+
+    invariant if k < kept.size {
+      every cue in moved[..m] { cue.time < kept[k].time }
+    }
+
+    invariant keeps_ties_in_order(merged, kept[..k] + moved[..m])
+    invariant every name: Name {
+      if are_apart(kept, moved, name) {
+        without(merged, name) == kept[..k] and within(merged, name) == moved[..m]
+      }
+    }
+
+    if m == moved.size or (k < kept.size and kept[k].time <= moved[m].time) {
+      proof overtakes_no_tie(merged, kept[..k], moved[..m], kept[k])
+      merged.push(kept[k])
+      k += 1
+    } else {
+      merged.push(moved[m])
+      m += 1
+    }
+  }
+
+  merged
 }
 
 fn Schedule.bytes_in(self, name: Name) -> i128 {
@@ -159,6 +222,40 @@ pub spec fn left_after(cues: [Cue], withdrawal: Withdrawal) -> [Cue] {
   without(cues, name)
 }
 
+pub spec fn within(cues: [Cue], passage: Name) -> [Cue] {
+  cues.filter(cue => cue.passage == passage)
+}
+
+// Some cue's new time would have no tag, or would be more than a day ahead.
+pub spec fn is_too_long(delay: Delay, cues: [Cue], now: Moment) -> Bool {
+  any cue in within(cues, delay.name) {
+    not (cue.time.later_by(delay.ms) is some(time) and time.has_come(now + 24h))
+  }
+}
+
+// Only the passage's times have changed, each by the delay. Its cues follow others with their time.
+pub spec fn is_delayed(cues: [Cue], earlier: [Cue], delay: Delay) -> Bool {
+  kept = without(earlier, delay.name)
+  moved = within(earlier, delay.name).map(cue => postponed(cue, delay))
+  (every cue in within(earlier, delay.name) { cue.time.later_by(delay.ms) is not none })
+    and without(cues, delay.name) == kept
+    and within(cues, delay.name) == moved
+    and keeps_ties_in_order(cues, kept + moved)
+}
+
+spec fn postponed(cue: Cue, delay: Delay) -> Cue {
+  time = cue.time.later_by(delay.ms) else return cue
+  Cue { ..cue, time }
+}
+
+spec fn is_in_order(cues: [Cue]) -> Bool {
+  every i in 0..cues.size, j in 0..i { cues[j].time <= cues[i].time }
+}
+
+spec fn are_apart(others: [Cue], passage: [Cue], name: Name) -> Bool {
+  (every cue in others { cue.passage != name }) and every cue in passage { cue.passage == name }
+}
+
 spec fn keeps_ties_in_order(cues: [Cue], as_they_arrived: [Cue]) -> Bool {
   every time: TimeTag {
     cues.filter(cue => cue.time == time) == as_they_arrived.filter(cue => cue.time == time)
@@ -171,4 +268,11 @@ proof fn goes_after_its_ties(cues: [Cue], place: Int, added: Cue) {
 
   prove cues == cues[..place] + cues[place..]
   prove cues[place..].filter(cue => cue.time == added.time) == []
+}
+
+proof fn overtakes_no_tie(merged: [Cue], kept: [Cue], moved: [Cue], added: Cue) {
+  require keeps_ties_in_order(merged, kept + moved), every cue in moved { cue.time < added.time }
+  claim keeps_ties_in_order(merged + [added], kept + [added] + moved)
+
+  prove moved.filter(cue => cue.time == added.time) == []
 }

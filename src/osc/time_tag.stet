@@ -28,6 +28,10 @@ pub type Milliseconds = Int where 1 <= it < 1 << 31  // any positive OSC integer
 // Rounds up to a whole unit, so that a cue can't be early. Returns none if the tags end before
 // then.
 pub fn TimeTag.later_by(self, ms: Milliseconds) -> TimeTag? {
+  spec thousandths = Int(u64(self)) * 1000 + ms * 4_294_967_296  // the exact time, in units
+  claim (result is none) == (thousandths > 0xffff_ffff_ffff_ffff * 1000)
+  claim if result is some(later) { thousandths <= Int(u64(later)) * 1000 < thousandths + 1000 }
+
   TimeTag(try u64(self).checked_add(u64((ms * units_per_second).ceil_div(1000))))
 }
 

@@ -3,16 +3,16 @@
 A UDP server that takes Open Sound Control 1.0 cues from a conductor's console, holds each until its
 time tag is due, and sends it as a bundle to the music stand displays that registered for its
 addresses. If a nested bundle is timed earlier than the one around it, the whole packet is refused,
-and the reason is logged to standard error. The console can withdraw or replace cues that are
-waiting.
+and the reason is logged to standard error. The console can withdraw, replace or delay cues that
+are waiting.
 
     stet build
     tmp/main --listen 127.0.0.1:9000
 
 To serve real stands, listen on `0.0.0.0:9000`, and keep the console's clock in step with the
 server's. Use a closed network: OSC has no sign-in, so anyone who can reach the port can send cues,
-withdraw them, or have them sent to a forged address. SIGTERM stops the server. It saves nothing, so
-waiting cues are lost then.
+withdraw or delay them, or have them sent to a forged address. SIGTERM stops the server. It saves
+nothing, so waiting cues are lost then.
 
 This Python registers a display, cues a page turn for a second later, and prints what it gets:
 
@@ -106,12 +106,40 @@ ask(bundle(0, osc("/dispatcher/passage", "A"), restart, *turns(4, 1)))  # done "
 ask(bundle(0, osc("/dispatcher/replace", "A"), *turns(4, 2)))           # done "replace" "A" 7 7
 ```
 
+## Holding a pause
+
+`/dispatcher/delay NAME MS`, outside any bundle, moves a passage's waiting cues MS milliseconds
+later. Anyone may send it. NAME is as above, and MS has type `i` and is 1 or more. The reply is
+`/dispatcher/done "delay" NAME MOVED`, where MOVED counts cues, and is 0 for an unknown name.
+
+```python
+ask(osc("/dispatcher/delay", "A", 2500))  # done "delay" "A" 7
+```
+
+- Each cue's time tag grows by MS, rounded up to a whole unit of the tag, and stands get the new
+  tag. The cue stays in its passage. Cues that join the passage afterward aren't delayed.
+- Delays add up, so one that's sent again after a lost reply moves the cues twice.
+- Cues that are due as the server reads the request go out first, and aren't moved or counted.
+- The moved cues keep their order, and go after other waiting cues with the same tag.
+- A delay needs no room, so it works when the schedule is full.
+- Each delay is logged, as in
+  `the console at "127.0.0.1:40003" delayed 7 cues of passage A by 2500 ms`.
+
+A delay that's refused moves nothing, is logged, and gets `/dispatcher/refused REASON`, with the
+first of these that applies.
+
+| REASON | When |
+|-|-|
+| `"bad_delay"` | It has any arguments but those above |
+| `"past_last_tag"` | A cue would move past 7 February 2036, when time tags end |
+| `"too_far_ahead"` | A cue would be more than 24 hours ahead of the server's clock |
+
 ## Limits
 
 | What | At most |
 |-|-|
 | Waiting cues (a packet has one for each time that its messages are due) | 10,000, and 16 MiB in all |
-| How far a cue is timed ahead of the server's clock | 24 hours |
+| How far a cue is timed ahead of the server's clock, as it's accepted or delayed | 24 hours |
 | A passage's name, which takes no room in the schedule | 64 bytes |
 | Displays | 256, each with 16 addresses of 120 bytes |
 | A cue, as a bundle | 65,507 bytes |
@@ -197,10 +225,18 @@ Proved:
   Reading a message's strings from its bytes is only tested.
 - **Replaced whole (10).** A replacement either changes nothing, or removes all of the old cues and
   accepts all of the new. Its room is judged exactly as if the old ones had gone.
-- **One reply (8).** A parsed heading or withdrawal gets one reply, which goes to its sender. If
-  it's carried out, the counts are exactly the cues accepted and withdrawn. The proof leaves out a
-  heading with a cue that's too large to send, and it's only tested that no datagram has room for
-  both. Writing a reply as bytes, and the log's "withdrew" line, are only tested.
+- **Delayed whole (7, 11, 12).** A delay either changes nothing, or adds its milliseconds, rounded
+  up to a unit, to the tag of every waiting cue of its passage. None is lost or doubled, and each
+  then waits for its new tag like any other cue. The moved cues keep their order, and follow others
+  with the same tag, as new arrivals do. The others keep their times and their order. A delay with
+  good arguments is refused exactly when a cue's new time would have no tag, or be more than 24
+  hours ahead. The cues that were due as it was read have left the schedule by then. Reading the
+  name and the integer from a message's bytes is only tested.
+- **One reply (8).** A parsed heading, withdrawal or delay gets one reply, which goes to its sender.
+  If it's carried out, the counts are exactly the cues accepted, withdrawn or moved. The proof
+  leaves out a heading with a cue that's too large to send, and it's only tested that no datagram
+  has room for both. Writing a reply as bytes, and the log's "withdrew" and "delayed" lines, are
+  only tested.
 - **At most a day ahead (7).** A packet is refused if any of its cues is more than 24 hours after
   the clock's reading as it was taken from the port. The schedule refuses no other as too far ahead,
   and the comparison is exact. The words and the two times in the log are only tested.
@@ -229,7 +265,7 @@ and memory were measured by hand.
 - src/main.tests runs the real `main` on a simulated network and clock.
 - src/dispatcher.tests runs the loop under unbroken traffic, slow or blocked sends, socket failures
   and a clock that's set, and compares it with a plain model on generated registrations, packets,
-  withdrawals, replacements and waits.
+  withdrawals, replacements, delays and waits.
 - src/osc/pattern.tests compares pattern matching with a slow matcher.
 - test/largest.py runs the built server at each limit, with real sockets, bursts and damaged
   packets.

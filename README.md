@@ -191,77 +191,73 @@ These are left out:
 
 ## What's proved, and what's tested
 
-The numbers are those of the rules in NOTES.md. To "send" is to ask the system to send a datagram,
-since no proof reaches the network or a stand.
+The numbers are those of the rules in NOTES.md. No proof reaches the network, the system's buffers
+or a stand. So the proofs begin when the server reads a datagram, and to "send" is to ask the system
+to send one.
 
-Proved:
-- **Never early (1).** The server only starts to send a cue if its latest reading of the clock had
-  reached the cue's time tag. The comparison is exact, with no rounding.
-- **Never held back (2).** After every wait, whether or not a datagram came, the server reads the
-  clock and sends all the waiting cues that are due, earliest first. Only then does it handle the
-  datagram, so a new cue can't overtake them. The time limit that it works out for a wait never runs
-  past a waiting cue's time. That it really wakes then is only tested.
-- **None lost or repeated (2).** Every read of the port has room for the largest datagram, even when
-  the server is behind, and each datagram that's read is handled. The schedule loses and repeats no
-  cue, and keeps those with the same time in the order that they arrived. However many cues are due
-  together, each is sent once to every display that wants it, even if another send fails. Only a
-  shutdown cuts that short. That it leaves no cue with just some of its displays is only tested.
-- **Read as it was sent (3, 4).** A parsed packet has exactly the tags, the nesting, the messages
-  and the order of the bytes that arrived, and each message's address is the string that it begins
-  with. If its messages and its framing are valid, the parser only refuses a packet for its depth.
-  Which messages count as valid, and the limit of 64 levels, are only tested.
-- **Refused whole (3).** If the bytes that arrived nest a bundle, at any depth, that's earlier than
-  the one around it, they're refused. A packet that's refused for any reason sends nothing but a
-  refusal to its sender, changes neither the waiting cues nor the displays, and writes a line to the
-  log. That the line and the reply give the right reason is only tested.
+These are proved, apart from the gaps that are listed after them:
+- **Never early (1).** The server only starts to send a cue once it has seen the clock reach the
+  cue's time tag.
+- **Never held back (2).** Whenever the server wakes, it sends all the waiting cues that are due,
+  earliest first. Only then does it handle a datagram, so nothing overtakes, withdraws or delays a
+  cue that was due as the datagram was read. It never plans to sleep past a waiting cue's time.
+- **Due cues go out once (2).** Each cue that's due is sent once to every display that wants it,
+  even if another send fails. Only a shutdown cuts that short. Adding cues to the schedule, or
+  taking out the due ones, loses and repeats none. Those with the same time keep their order.
+- **Read as it was sent (2, 3, 4).** Every read has room for the largest datagram, and each one
+  that's read is handled. Parsing keeps its tags, nesting, messages, addresses and order. A
+  well-formed packet only fails to parse if it's nested too deeply.
+- **Refused whole (3).** A packet is refused if any bundle in it is earlier than the one around it.
+  A packet that's refused for any reason is logged, changes neither the waiting cues nor the
+  displays, and sends nothing but a refusal to its sender.
 - **Otherwise accepted.** A parsed packet of cues is only refused for a bad name, backward timing, a
-  cue that's too large for a datagram, a `/dispatcher/` address in a bundle other than its heading,
-  a cue that's too far ahead, or a full schedule. If it isn't, its due cues are sent at once, and
-  the others wait.
-- **Withdrawn exactly (8, 9).** A withdrawal or a replacement removes every waiting cue of its
-  passage, and the others keep their times and their order. A withdrawal only takes every cue if no
-  argument was read from it. The cues that were due as the request was read have left the schedule
-  by then, and a cue leaves it before any display is sent it, so none is both sent and withdrawn.
-  Reading a message's strings from its bytes is only tested.
-- **Replaced whole (10).** A replacement either changes nothing, or removes all of the old cues and
-  accepts all of the new. Its room is judged exactly as if the old ones had gone.
-- **Delayed whole (7, 11, 12).** A delay either changes nothing, or adds its milliseconds, rounded
-  up to a unit, to the tag of every waiting cue of its passage. None is lost or doubled, and each
-  then waits for its new tag like any other cue. The moved cues keep their order, and follow others
-  with the same tag, as new arrivals do. The others keep their times and their order. A delay with
-  good arguments is refused exactly when a cue's new time would have no tag, or be more than 24
-  hours ahead. The cues that were due as it was read have left the schedule by then. Reading the
-  name and the integer from a message's bytes is only tested.
+  cue that's too large for a datagram, a `/dispatcher/` address other than its heading, a cue that's
+  too far ahead, or a full schedule. Otherwise its due cues are sent at once, and the others wait.
+- **Withdrawn exactly (8, 9).** A withdrawal with a good name removes every waiting cue of that
+  passage, and the others keep their times and their order. One with no argument removes them all. A
+  cue stops waiting before any display is sent it, so none is both sent and withdrawn.
+- **Replaced whole (9, 10).** A replacement either changes nothing, or withdraws all of the old cues
+  and accepts all of the new. Its room is judged as if the old ones had gone.
+- **Delayed whole (7, 11, 12).** A delay with good arguments moves every waiting cue of its passage
+  by its milliseconds, rounded up to a unit of the tag. They keep their order, and follow others
+  with the same tag. Other cues keep their times and their order. It's refused instead, and moves
+  nothing, exactly when a cue would pass the last tag in 2036 or be more than 24 hours ahead.
 - **One reply (8).** A parsed heading, withdrawal or delay gets one reply, which goes to its sender.
-  If it's carried out, the counts are exactly the cues accepted, withdrawn or moved. The proof
-  leaves out a heading with a cue that's too large to send, and it's only tested that no datagram
-  has room for both. Writing a reply as bytes, and the log's "withdrew" and "delayed" lines, are
-  only tested.
-- **At most a day ahead (7).** A packet is refused if any of its cues is more than 24 hours after
-  the clock's reading as it was taken from the port. The schedule refuses no other as too far ahead,
-  and the comparison is exact. The words and the two times in the log are only tested.
-- **Together and in order (4).** A packet's messages are grouped into one cue for each time, in
-  their original order, with none lost or repeated. A time with no message makes no cue. A display
-  is sent one bundle for a cue, with the cue's tag and exactly the messages that it wants, unchanged
-  and in order. Which messages it wants is only tested.
-- **Only to registered displays (5).** A registration replaces a display's addresses, and no request
-  changes another display's. A display only times out once 60 seconds have passed, the cues that
-  were due by then have been sent, and every datagram that had arrived by then has been handled. So
-  a renewal that arrives in time counts, however busy the server is. That a silent display is then
-  dropped promptly is only tested, as is reading and answering a display's requests.
-- **Not stopped by the network (6).** The loop only ends for a shutdown, or because a read says that
-  the socket is closed or the call broke. No datagram ends it, and nor does the network's report of
-  an undelivered one, even when the server is behind.
+  If it's carried out, the counts are exactly the cues accepted, withdrawn or moved.
+- **At most a day ahead (7).** A packet is refused if any of its cues is more than 24 hours ahead as
+  the server reads it. No other packet of cues is refused as too far ahead.
+- **Together and in order (4).** A packet's messages make one cue for each time, with none lost or
+  repeated. A display is sent one bundle for a cue, with the cue's tag and exactly the messages that
+  it wants, unchanged and in their original order.
+- **Only to registered displays (5).** Cues are sent to nobody else, and no request changes another
+  display's registration. A display only times out once its 60 seconds have passed, and the server
+  has caught up with the cues and datagrams from that time. So a renewal counts even if it's read
+  late, though not if a full buffer dropped it.
+- **Not stopped by the network (6).** The loop only ends for a shutdown or a broken socket. No
+  datagram ends it, and nor does the network's report of an undelivered one.
 - **Within limits (6).** The waiting cues, their bytes as bundles, the displays and their addresses
-  stay within their limits. That the schedule's are the numbers above is only tested.
+  stay within their limits.
 - No index or arithmetic in the server's own code can fail, apart from the sum that adds to the
   schedule's bytes. That, the stack's depth, and that a reply's counts fit in 32 bits are checked at
   run time.
 
-Also only tested: that parsing and matching always finish, that new datagrams are still read while
-the server is behind, that bursts fit and their losses are counted, and starting and stopping. Speed
-and memory were measured by hand.
+Only tested:
+- **That nothing else loses a waiting cue or a registration (2).** The steps above are each proved,
+  but not that the loop leaves the schedule and the displays alone between them.
+- **That a withdrawal or a delay with bad arguments is refused,** and so removes or moves nothing.
+- **Which messages a display wants (5),** that is, matching addresses and wildcards.
+- That the server wakes on time, still reads datagrams while it's behind, and drops a silent display
+  promptly.
+- Which messages are well formed, reading a request's arguments, writing a reply as bytes, and
+  acting on a display's requests.
+- Which reason a refusal gives, and what the log's lines say.
+- The figures in the limits on waiting cues, their bytes, an address's length and a packet's levels.
+- That no datagram has room for both a heading and a cue that's too large to send. Such a packet
+  would get no reply.
+- That parsing and matching always finish, and that bursts fit and their losses are counted.
+- Starting and stopping, including that a shutdown leaves no cue with just some of its displays.
 
+Speed and memory were measured by hand. These are the main tests:
 - src/main.tests runs the real `main` on a simulated network and clock.
 - src/dispatcher.tests runs the loop under unbroken traffic, slow or blocked sends, socket failures
   and a clock that's set, and compares it with a plain model on generated registrations, packets,

@@ -20,6 +20,9 @@ fn connect() -> net.Socket {
 
 fn send(socket: net.Socket, datagram: [u8]) { expect Udp.write(socket, datagram) is :sent }
 
+// Sends from a socket that isn't any display's.
+fn send_as_console(datagram: [u8]) { send(connect(), datagram) }
+
 // Returns the datagrams that arrive until there's a moment of silence.
 fn receive_all(socket: net.Socket) -> List<List<u8>> {
   var datagrams = List<List<u8>>()
@@ -56,7 +59,7 @@ test "traffic that never pauses doesn't hold up a waiting cue" {
   with_server(() => {
     stand = connect_stand()
     packet = page_at(Clock.now() + 1h, 1)
-    send(stand, packet)
+    send_as_console(packet)
     _ = tasks.sleep(10ms)
 
     // From here the cue is due, and each of the server's waits finds a datagram. The replies to
@@ -71,7 +74,7 @@ test "cues that are a millisecond apart each go out in their own millisecond" {
   with_server(() => {
     stand = connect_stand()
     start = Clock.now() + 1s
-    for i in 0..20 { send(stand, page_at(start + 1ms * i, i)) }
+    for i in 0..20 { send_as_console(page_at(start + 1ms * i, i)) }
     for i in 0..20 {
       var datagram = List<u8>()
       expect Udp.receive(stand, edit datagram, receive_limit) is :ok(_, _)
@@ -84,7 +87,7 @@ test "cues that are due together aren't spaced out" {
   with_server(() => {
     stand = connect_stand()
     due = Clock.now() + 1s
-    for i in 0..200 { send(stand, page_at(due, i)) }
+    for i in 0..200 { send_as_console(page_at(due, i)) }
     for i in 0..200 {
       var datagram = List<u8>()
       expect Udp.receive(stand, edit datagram, receive_limit) is :ok(_, _)
@@ -98,7 +101,7 @@ test "a send that fails is logged, and the other displays and later cues still g
     (violin, horn) = (connect_stand(), connect_stand())
     (first, second) = (page_at(Clock.now(), 1), page_at(Clock.now(), 2))
     Udp.reply.answer_next(each(:refused, :timed_out))
-    for packet in [first, second] { send(horn, packet) }
+    for packet in [first, second] { send_as_console(packet) }
     expect receive_all(violin) == [second] and receive_all(horn) == [first, second]
     expect Log.lines.size == 1 and Log.lines[0].starts_with("couldn't send to")
   })
@@ -169,7 +172,7 @@ fn logged_only(words: Str) -> Bool { Log.lines.size == 1 and Log.lines[0].contai
 test "one line gives the time of a packet's latest cue, and the server's own" {
   with_stand((stand, start) => {
     cues = [page_at(start + 24h * 365, 2), page_at(start + 48h, 3)]
-    send(stand, wire.bundle(1, cues))
+    send_as_console(wire.bundle(1, cues))
     expect receive_all(stand).is_empty()
     expect logged_only(
       "its latest cue (2028-02-29T09:00:00.000Z) is more than 24 hours ahead of the server's clock (2027-03-01T09:00:00.000Z)"
@@ -181,8 +184,8 @@ test "one line gives the time of a packet's latest cue, and the server's own" {
 
 test "a cue exactly 24 hours ahead is accepted, and one that's a unit of the tag later isn't" {
   with_stand((stand, start) => {
-    send(stand, page_at(start + 24h, 2))
-    send(stand, wire.bundle(wire.tag_at(start + 24h) + 1, [page(3)]))
+    send_as_console(page_at(start + 24h, 2))
+    send_as_console(wire.bundle(wire.tag_at(start + 24h) + 1, [page(3)]))
     expect receive_all(stand).is_empty()
     expect logged_only("(2027-03-02T09:00:00.000001Z) is more than 24 hours ahead")
     expect_at(stand, start + 24h, page_at(start + 24h, 2))
@@ -192,7 +195,7 @@ test "a cue exactly 24 hours ahead is accepted, and one that's a unit of the tag
 test "a cue that's too far ahead takes its packet's immediate, overdue and nearer cues with it" {
   with_stand((stand, start) => {
     nearer = [page(1), page_at(start - 1h, 0), page_at(start + 1s, 2)]
-    send(stand, wire.bundle(1, nearer + [page_at(start + 25h, 3)]))
+    send_as_console(wire.bundle(1, nearer + [page_at(start + 25h, 3)]))
     sleep_until(start + 2s)
     set_clock(start + 26h)
     _ = tasks.sleep(1s)
@@ -204,7 +207,7 @@ test "a bundle with no message anywhere in it is never too far ahead" {
   with_stand((stand, start) => {
     inside: List<List<u8>> = if each(false, true) { [wire.bundle(u64.max_value(), [])] } else { [] }
     far = wire.bundle(wire.tag_at(start + 25h), inside)
-    send(stand, wire.bundle(1, [page(1), page_at(start + 1s, 2), far]))
+    send_as_console(wire.bundle(1, [page(1), page_at(start + 1s, 2), far]))
     expect receive_all(stand) == [wire.bundle(1, [page(1)])]
     expect_at(stand, start + 1s, page_at(start + 1s, 2))
     expect Log.lines.is_empty()
@@ -215,7 +218,7 @@ test "a tag that has wrapped around in 2036 is overdue, and not too far ahead" {
   with_stand((stand, _) => {
     set_clock(Moment.from_seconds(2_085_978_495))  // the last second that has a tag
     packet = wire.bundle(60 << 32, [page(1)])      // a minute after the wrap
-    send(stand, packet)
+    send_as_console(packet)
     expect receive_all(stand) == [packet]
   })
 }
@@ -227,7 +230,7 @@ test "a packet that's too far ahead is logged for a fault of its own, if it has 
       (register(), "can't be in a bundle"),
     )
 
-    send(stand, wire.bundle(wire.tag_at(start + 48h), [page(1), bad]))
+    send_as_console(wire.bundle(wire.tag_at(start + 48h), [page(1), bad]))
     expect receive_all(stand).is_empty() and logged_only(reason)
     expect not Log.lines[0].contains("24 hours")
   })
@@ -235,10 +238,10 @@ test "a packet that's too far ahead is logged for a fault of its own, if it has 
 
 test "a waiting cue is kept when the clock is set back, though a new one for its time is refused" {
   with_stand((stand, start) => {
-    send(stand, page_at(start + 23h, 2))
+    send_as_console(page_at(start + 23h, 2))
     expect receive_all(stand).is_empty()
     set_clock(start - each(2h, 24h * 365))
-    send(stand, page_at(start + 23h, 3))
+    send_as_console(page_at(start + 23h, 3))
     _ = tasks.sleep(1s)
     expect logged_only("more than 24 hours ahead")
     expect_at(stand, start + 23h, page_at(start + 23h, 2))
@@ -719,7 +722,7 @@ test "a shutdown doesn't leave a cue with only some of its stands" {
   packet = page_at(Clock.now(), 1)
   with_slow_server(() => {
     for stand in stands { register_stand(stand) }
-    send(stands[0], packet)
+    send_as_console(packet)
     _ = tasks.sleep(send_time + 1ms)
   })
 
@@ -733,7 +736,7 @@ test "whenever a shutdown comes, each cue reaches every stand, or none and is co
   backlog = List.filled_by(backlog_size, i => page_at(due, i))
   with_slow_server(() => {
     for stand in stands { register_stand(stand) }
-    for packet in backlog { send(stands[0], packet) }
+    for packet in backlog { send_as_console(packet) }
     sleep_until(due + stop_after)
   })
 
@@ -793,11 +796,11 @@ test "an overdue cue doesn't wait for the end of a passage that the server is be
     stand = connect_stand()
     start = Clock.now() + 1s
     passage = List.filled_by(200, i => page_at(start + 1ms * i, i))
-    for packet in passage { send(stand, packet) }
+    for packet in passage { send_as_console(packet) }
     sleep_until(start + 10ms)
 
     urgent = page_at(Clock.now() - 1h, -1)
-    send(stand, urgent)
+    send_as_console(urgent)
     expect receive_all(stand).find(urgent) is some(place) and place < 30
   })
 }
@@ -808,11 +811,11 @@ test "at any pace, the port is read once the cues that were due when a datagram 
     stand = connect_stand()
     start = Clock.now() + 1s
     times = List.filled_by(100, i => start + gap * i)
-    for i, time in times { send(stand, page_at(time, i)) }
+    for i, time in times { send_as_console(page_at(time, i)) }
     sleep_until(start + delay)
 
     urgent = page_at(Clock.now() - 1h, -1)
-    send(stand, urgent)
+    send_as_console(urgent)
     sent = Udp.reply.calls.size - 1  // The first was the reply to the registration.
     read_by = Clock.now() + send_time * (times.count(time => time <= Clock.now()) - sent)
     expect receive_all(stand).find(urgent) is some(place)
@@ -830,7 +833,7 @@ fn fall_behind(other: net.Socket) -> List<List<u8>> {
     wire.bundle(wire.tag_at(start + send_time / 2 * i), [wire.message("/beat", ["{i}"])])
   })
 
-  for packet in passage { send(other, packet) }
+  for packet in passage { send_as_console(packet) }
   sleep_until(start + 10ms)
   passage
 }
@@ -865,7 +868,7 @@ fn keep_busy(time: Moment) -> net.Socket {
   other = connect()
   send(other, wire.message("/dispatcher/register", ["/beat"]))
   for _ in 0..100 {
-    send(other, wire.bundle(wire.tag_at(time), [wire.message("/beat")]))
+    send_as_console(wire.bundle(wire.tag_at(time), [wire.message("/beat")]))
   }
 
   other
@@ -878,7 +881,7 @@ test "a stand that registers again in time keeps its cues, though the server is 
     sleep_until(lease_end - 1s)
     _other = keep_busy(lease_end - 100ms)
     packet = page_at(lease_end + 50ms, 1)
-    send(stand, packet)
+    send_as_console(packet)
     sleep_until(lease_end - 50ms)
     send(stand, register())
     sleep_until(lease_end + 1s)
@@ -894,11 +897,11 @@ test "however busy the server is as a lease ends, a stand gets each cue that it'
     lease_end = Clock.now() + 60s
     stand = connect_stand()
     sleep_until(lease_end - 1s)
-    other = keep_busy(lease_end + busy_from)
+    _other = keep_busy(lease_end + busy_from)
     pages = [-100, -1, 1, 100, 500].map(ms => page_at(lease_end + 1ms * ms, ms))
-    for packet in pages { send(other, packet) }
+    for packet in pages { send_as_console(packet) }
     sleep_until(lease_end - 5ms)
-    for _ in 0..queued_ahead { send(other, wire.message("/beat")) }
+    for _ in 0..queued_ahead { send_as_console(wire.message("/beat")) }
     if renews { send(stand, register()) }
     sleep_until(lease_end + 1s)
 
@@ -936,7 +939,7 @@ test "each blocked send holds up the other stands for at most 10 s, and is logge
 
       stand = connect_stand()
       start = Clock.now()
-      send(stand, wire.bundle(1, [wire.message("/off"), page(1)]))
+      send_as_console(wire.bundle(1, [wire.message("/off"), page(1)]))
       var datagram = List<u8>()
       expect Udp.receive(stand, edit datagram, receive_limit) is :ok(_, _)
       expect datagram == wire.bundle(1, [page(1)]) and Clock.now() <= start + 10s * blocked

@@ -209,6 +209,19 @@ fn Dispatcher.receive(edit self, sender: net.Peer, datagram: [u8], now: Moment) 
     if packet.encodes(datagram, sent) and cues.runs_backward(sent) { was_refused(self, old self) }
   }
 
+  // So it is with a registered display's cues, unless they have a heading.
+  spec is_from_display = (old @displays).by_peer.has(sender)
+  claim if is_from_display and packet.read(datagram) returns sent {
+    is_request(sent) or passages.has_heading(sent) or was_refused(self, old self)
+  }
+
+  // No cue that a display sends back does anything, however it's been wrapped or unwrapped.
+  claim every sent: Packet {
+    if is_from_display and packet.encodes(datagram, sent) and could_be_relayed(sent) {
+      was_refused(self, old self)
+    }
+  }
+
   // Any other datagram is refused in the same way, or else it's accepted just as it was sent.
   claim Dispatcher.accept returned _ or was_refused(self, old self)
   claim before Dispatcher.accept(_, _, heading, body, at) {
@@ -487,6 +500,12 @@ spec fn is_delay(packet: Packet) -> Bool {
 
 spec fn wants_reply(packet: Packet) -> Bool {
   passages.has_heading(packet) or is_withdrawal(packet) or is_delay(packet)
+}
+
+// The packet has only such messages as the server sends on to displays.
+spec fn could_be_relayed(packet: Packet) -> Bool {
+  :bundle(_, elements) = packet else return not is_request(packet)
+  every element in elements { could_be_relayed(element) }
 }
 
 // The cue fits in a UDP datagram as one bundle, and holds no request.

@@ -1032,6 +1032,7 @@ type Step =
   | register(Stand, List<Topic>)
   | unregister(Stand)
   | cue(Ticks, List<Element>)
+  | cue_from(Stand, Ticks, List<Element>)
   | headed(is_replacement: Bool, passage: Passage, ticks: Ticks, elements: List<Element>)
   | withdraw(Passage?)
   | delay(Passage, Pause)
@@ -1087,12 +1088,16 @@ fn runs_forward(ticks: Ticks, elements: [Element]) -> Bool {
   })
 }
 
+fn Model.is_registered(self, stand: Stand) -> Bool {
+  not @topics[stand].is_empty() and @now - @registered_at[stand] <= 2
+}
+
 fn Model.send_what_is_due(edit self) {
   for due in @now - 1..=@now {
     for notes in @waiting {
       for stand in 0..2 {
         wanted = notes.filter(note => note.due == due and @topics[stand].has(note.topic))
-        if not wanted.is_empty() and @now - @registered_at[stand] <= 2 {
+        if not wanted.is_empty() and @is_registered(stand) {
           @owed[stand].push(wire.bundle(@tag(due), wanted.map(note => note.bytes)))
         }
       }
@@ -1147,6 +1152,11 @@ fn Model.act(edit self, step: Step, console: net.Socket, stands: [net.Socket]) {
       var notes = List<Note>()
       send(console, @write(ticks, elements, edit notes))
       if runs_forward(ticks, elements) { @waiting.push(notes) }
+    }
+    :cue_from(stand, ticks, elements) => {
+      var notes = List<Note>()
+      send(stands[stand], @write(ticks, elements, edit notes))
+      if runs_forward(ticks, elements) and not @is_registered(stand) { @waiting.push(notes) }
     }
     :headed(is_replacement, passage, ticks, elements) => {
       verb = if is_replacement { "replace" } else { "passage" }
@@ -1210,6 +1220,17 @@ fn compare_with_model(steps: [Step]) {
 
 test "the stands get just what a plain model says, at each step" (steps: Steps) {
   compare_with_model(steps)
+}
+
+test "a stand's refused cues neither end its lease nor renew it, and count once it has run out" {
+  notes: List<Element> = [:note(:page), :nested(1, [:note(:bow)])]
+  each_tick: List<Step> = [
+    :register(1, [:page, :bow]),
+    :cue_from(0, 0, notes),
+    :cue(0, notes),
+    :wait,
+  ]
+  compare_with_model(List.filled(5, each_tick).join([]))
 }
 
 // Generated packets often run backward or hold no cue, so this makes sure that passages overlap.

@@ -1,8 +1,7 @@
 # Notes
 
 ## Open questions about the spec
-- May a delay move a cue to more than 24 hours ahead? The ticket for delays gives MS no upper limit,
-  and doesn't mention rule 7. We kept the rule, so such a delay is refused as `"too_far_ahead"`.
+None.
 
 ## Rules that must always hold
 1. No cue reaches my stand before its time.
@@ -26,6 +25,7 @@
 11. A delay moves all of a passage's waiting cues by the same amount, or none of them, and leaves
     every other cue with its time and its order.
 12. A delayed cue reaches my stand once, and never before its new time.
+13. A cue that a registered display sends back never reaches any stand again.
 
 ## Other rules
 - An immediate bundle inside a timed one is earlier, so its packet is refused, even if the timed one
@@ -60,7 +60,9 @@
   latest cue would have had.
 - The log gives one reason for a refusal. Being malformed comes first, then a bad name, then another
   fault in the packet itself, such as backward timing or a `/dispatcher/` address in a bundle, then
-  being too far ahead, then a full schedule.
+  coming from a registered display, then being too far ahead, then a full schedule.
+- A display counts as registered for as long as it's sent cues, even past its 60 seconds. A bundle
+  from it that has no heading is refused even if it holds no message.
 - Datagrams that the system drops because the server can't keep up are counted in the log, once a
   second and at shutdown. Which ones they were isn't known.
 - A shutdown may cut a backlog short, between two cues. The log says how many due cues weren't sent,

@@ -45,6 +45,14 @@ the server restarts.
 For each cue, a display gets one bundle, with the cue's own time tag and the messages that match any
 of its addresses. A message that was sent outside a bundle is immediate.
 
+The server can't tell an echo from a new cue. So a packet of cues with no heading (see below) is
+refused whole if it comes from the host and port of a registered display. It gets no reply, and one
+line in the log with the words "registered display". It neither ends nor renews the registration.
+
+- **A console that's also a display needs a heading, or a second socket.** Requests work from either.
+- **An echo from a socket that isn't registered isn't caught,** and repeats the cue for every stand.
+  That includes an echo that arrives after its display has unregistered or been dropped.
+
 ## Stopping and restarting
 
 A packet may have a heading, as the first element of its outermost bundle. All of its cues then

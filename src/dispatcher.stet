@@ -20,6 +20,8 @@ const clock_check_interval = 100ms
 
 type Unsendable = too_large | request_in_bundle
 
+data FromDisplay {}
+
 // `none_unread` means that the port was seen to be empty. A wait that ends with `nothing` may not
 // have looked.
 type Heard = datagram(net.Peer) | none_unread | nothing | socket_failed
@@ -263,6 +265,7 @@ fn Dispatcher.receive(edit self, sender: net.Peer, datagram: [u8], now: Moment) 
       RunsBackward(backward) => backward.reason()
       Unsendable(:too_large) => "as a bundle it wouldn't fit in a datagram"
       Unsendable(:request_in_bundle) => "a request to the server can't be in a bundle"
+      FromDisplay(_) => "cues from a registered display need a heading, since they may be an echo"
       TooFarAhead(too_far) => too_far.reason()
       DelayTooLong(:past_last_tag) => "the passage would run past the last time tag, in 2036"
       DelayTooLong(:too_far_ahead(too_far)) => "once the passage is moved, {too_far.reason()}"
@@ -272,7 +275,7 @@ fn Dispatcher.receive(edit self, sender: net.Peer, datagram: [u8], now: Moment) 
     Log.line("refused a packet from {name_of(sender)}: {reason}")
 
     reply: Reply? = match e {
-      Malformed(_) | UnknownRequest(_) => none
+      Malformed(_) | UnknownRequest(_) | FromDisplay(_) => none
       BadName(_) => :bad_name
       BadDelay(_) => :refused_delay(:bad_delay)
       RunsBackward(_) => passages.refusal(heading, :runs_backward)
@@ -306,14 +309,19 @@ fn Dispatcher.accept(edit self, sender: net.Peer, heading: Heading?, packet: Pac
     Udp.reply never called and Dispatcher.reply never called and identical(self, old self)
   }
 
-  // Cues are only refused if one of them can't be sent or the schedule won't admit them. Otherwise
-  // none is more than a day ahead, those that are due go out now, and the others wait.
+  // Cues are only refused if one of them can't be sent, they may be an echo, or the schedule won't
+  // admit them. Otherwise none is more than a day ahead, those that are due go out now, and the
+  // others wait.
+  spec may_be_echo = heading is none and (old @displays).by_peer.has(sender)
+  claim if may_be_echo and not is_request(packet) { fails }
   claim if not is_request(packet) and cues.split(packet, heading?.name) returns new_cues {
     due = new_cues.filter(cue => cue.time.is_due(now))
     later = new_cues.filter(cue => not cue.time.is_due(now))
     kept = schedule.without(old @schedule.waiting, passages.replaced_by(heading))
     if fails {
-      Schedule.admit(_, new_cues, now) failed _ or any cue in new_cues { not is_sendable(cue) }
+      may_be_echo
+        or Schedule.admit(_, new_cues, now) failed _
+        or any cue in new_cues { not is_sendable(cue) }
     } else {
       (every cue in new_cues { is_sendable(cue) and cue.time.has_come(now + 24h) })
         and Dispatcher.send_cues(_, due) returned _
@@ -362,6 +370,9 @@ fn Dispatcher.accept(edit self, sender: net.Peer, heading: Heading?, packet: Pac
 
   new_cues = cues.split(packet, heading?.name)
   for cue in new_cues { check_sendable(cue) }
+
+  // An echo looks just like a new cue, but never has a heading, since no display is sent one.
+  if heading is none and @displays.by_peer.has(sender) { fail FromDisplay {} }
   replaced = passages.replaced_by(heading)
   admitted = @schedule.admit(new_cues, now, replaced)
   @send_cues(admitted.due)

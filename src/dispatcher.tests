@@ -1,5 +1,6 @@
 // A scene in main.tests pauses after each datagram. These tests call `serve` on the simulated
 // network instead, so that they can send with no pause.
+import addr
 import clock { FakeClock }
 import fake_net
 import system { FakeLog }
@@ -755,6 +756,99 @@ test "coming from a display is logged after a packet's own faults, and before be
     expect ask(second, unregister()) == [unregistered()]
     send(second, page(7))
     expect receive_the_rest(stand) == [wire.bundle(1, [page(7)])] and Log.lines.size == 6
+  })
+}
+
+// ## A registration in the server's own name
+
+const forger_port = 6666
+
+// What's sent from the forger's port seems to come from `source`.
+data ForgedUdp { source: net.Peer }
+
+fn ForgedUdp.disguise(self, sender: net.Peer) -> net.Peer {
+  if sender.endpoint()?.port == forger_port { @source } else { sender }
+}
+
+ForgedUdp is Udp {
+  fn receive(self, socket: net.Socket, edit into: List<u8>, max_bytes: Int) -> Udp.receive {
+    received = Udp.receive(socket, edit into, max_bytes)
+    if received is :ok(size, sender) { :ok(size, @disguise(sender)) } else { received }
+  }
+
+  fn receive_now(self, socket: net.Socket, edit into: List<u8>, max_bytes: Int) -> Udp.receive_now {
+    received = Udp.receive_now(socket, edit into, max_bytes)
+    if received is :ok(size, sender) { :ok(size, @disguise(sender)) } else { received }
+  }
+
+  forward listen, connect, connect_public, write, write_all, send, send_public
+  forward reply, reply_all, close
+}
+
+fn on_server_port(host: Str) -> net.Peer {
+  net.fake_sender(addr.parse(host)?.bytes() else panic("not an address"), 9000)
+}
+
+// The server listens on `host`, and `client` gets a stand. Each datagram takes 2 ms to arrive, so
+// the clock runs on even if a cue never stops.
+fn with_forger(host: net.Host, source: Str, client: concurrent fn(net.Socket)) {
+  Network.set_faults(fake_net.Faults {
+    ..fake_net.no_faults,
+    min_datagram_delay_ms: 2,
+    max_datagram_delay_ms: 2,
+  })
+
+  socket = net.listen_udp(host, 9000)
+  tasks.cancel_when(
+    () => client(connect_stand()),
+    () => {
+      with Udp = ForgedUdp { source: on_server_port(source) } { _ = serve(socket) }
+    },
+  )
+}
+
+fn forge(datagram: [u8]) {
+  expect Udp.send(net.listen_udp("127.0.0.1", forger_port), "127.0.0.1", 9000, datagram) is :sent
+}
+
+fn expect_once(stand: net.Socket, packet: [u8]) {
+  var datagram = List<u8>()
+  expect tasks.limit_waits(70s, () => Udp.receive(stand, edit datagram, receive_limit)) is :ok(_, _)
+  expect datagram == packet
+  expect tasks.limit_waits(1s, () => Udp.receive(stand, edit datagram, receive_limit)) is :timed_out
+}
+
+test "a registration from the server's own address doesn't repeat a cue, or last" {
+  with_forger("127.0.0.1", "127.0.0.1", stand => {
+    start = Clock.now()
+    forge(register())
+    send_as_console(page(2))
+    expect_once(stand, wire.bundle(1, [page(2)]))
+    sleep_until(start + 30s)
+    register_stand(stand)
+    sleep_until(start + 61s)
+    send_as_console(page(3))
+    expect_once(stand, wire.bundle(1, [page(3)]))
+    expect Udp.reply(to: on_server_port("127.0.0.1"), bytes: wire.bundle(1, [page(3)])) never called
+  })
+}
+
+test "a cue isn't repeated if the server's own registration ends while it's on its way back" {
+  with_forger("127.0.0.1", "127.0.0.1", stand => {
+    lease_end = Clock.now() + 2ms + 60s
+    forge(register())
+    sleep_until(lease_end - 1s)
+    register_stand(stand)
+    send_as_console(page_at(lease_end - 1ms, 2))
+    expect_once(stand, page_at(lease_end - 1ms, 2))
+  })
+}
+
+test "a cue isn't repeated by a server that listens on every address, and is registered by one" {
+  with_forger("0.0.0.0", "127.0.0.2", stand => {
+    forge(register())
+    send_as_console(page(2))
+    expect_once(stand, wire.bundle(1, [page(2)]))
   })
 }
 

@@ -3,6 +3,7 @@
 import addr
 import clock { FakeClock }
 import fake_net
+import sockets
 import system { FakeLog }
 import ./wire
 
@@ -785,8 +786,12 @@ ForgedUdp is Udp {
   forward reply, reply_all, close
 }
 
-fn on_server_port(host: Str) -> net.Peer {
-  net.fake_sender(addr.parse(host)?.bytes() else panic("not an address"), 9000)
+fn ip(host: Str) -> addr.Addr { addr.parse(host) else panic("not an address") }
+
+fn on_server_port(host: Str) -> net.Peer { net.fake_sender(ip(host).bytes(), 9000) }
+
+fn interface(host: Str) -> sockets.InterfaceAddress {
+  sockets.InterfaceAddress { device: 1, name: "eth0", address: ip(host), prefix_bits: 8 }
 }
 
 // The server listens on `host`, and `client` gets a stand. Each datagram takes 2 ms to arrive, so
@@ -798,6 +803,7 @@ fn with_forger(host: net.Host, source: Str, client: concurrent fn(net.Socket)) {
     max_datagram_delay_ms: 2,
   })
 
+  Network.set_interfaces([["127.0.0.1", "192.168.1.2", "fd00::2"].map(each => interface(each))])
   socket = net.listen_udp(host, 9000)
   tasks.cancel_when(
     () => client(connect_stand()),
@@ -849,6 +855,67 @@ test "a cue isn't repeated by a server that listens on every address, and is reg
     forge(register())
     send_as_console(page(2))
     expect_once(stand, wire.bundle(1, [page(2)]))
+  })
+}
+
+type Forgery = register | unregister | page | pause
+type Forgeries = List<Forgery> where it.size <= 8
+
+// Each pair is where the server listens, and an address by which it would reach itself.
+test "whatever is forged in any of the server's own names, a stand gets each cue once" (
+  steps: Forgeries,
+) {
+  (host, source): (net.Host, Str) = each(
+    ("127.0.0.1", "127.0.0.1"),
+    ("127.0.0.1", "0.0.0.0"),
+    ("0.0.0.0", "127.0.0.1"),
+    ("0.0.0.0", "127.8.9.10"),
+    ("0.0.0.0", "192.168.1.2"),
+    ("0.0.0.0", "0.0.0.0"),
+    ("0.0.0.0", "224.0.0.1"),
+    ("::", "192.168.1.2"),
+    ("::", "fd00::2"),
+    ("::", "::1"),
+    ("::", "::"),
+    ("::", "ff02::1"),
+  )
+
+  with_forger(host, source, stand => {
+    var pages = List<List<u8>>()
+    for number, step in [Forgery.register] + steps + [Forgery.page] {
+      match step {
+        :register => forge(register())
+        :unregister => forge(unregister())
+        :page => {
+          pages.push(wire.bundle(1, [page(number)]))
+          send_as_console(page(number))
+        }
+        :pause => _ = tasks.sleep(1ms)
+      }
+    }
+
+    _ = tasks.sleep(20ms)
+    for peer in [on_server_port("127.0.0.1"), on_server_port(source)] {
+      for packet in pages { expect Udp.reply(to: peer, bytes: packet) never called }
+    }
+
+    expect receive_all(stand) == pages
+  })
+}
+
+test "a stand at another address may use the same port number as the server" {
+  (host, source): (net.Host, Str) = each(
+    ("127.0.0.1", "127.0.0.2"),
+    ("127.0.0.1", "192.168.1.2"),
+    ("0.0.0.0", "192.168.1.3"),
+    ("::", "192.168.1.3"),
+    ("::", "fd00::3"),
+  )
+
+  with_forger(host, source, _ => {
+    forge(register())
+    _ = tasks.sleep(10ms)
+    expect Udp.reply(to: on_server_port(source), bytes: registered()) called
   })
 }
 

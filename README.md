@@ -36,11 +36,15 @@ A display sends one of these messages, outside any bundle, from the socket where
 
 | Message | Arguments | Reply |
 |-|-|-|
-| `/dispatcher/register` | Strings, each an address with no wildcards. They replace any that it had | `/dispatcher/done "register"`, or `/dispatcher/refused` with `"bad_addresses"`, `"too_many_addresses"` or `"too_many_displays"` |
+| `/dispatcher/register` | Strings, each an address with no wildcards. They replace any that it had | `/dispatcher/done "register"`, or `/dispatcher/refused` with `"own_address"`, `"bad_addresses"`, `"too_many_addresses"` or `"too_many_displays"` |
 | `/dispatcher/unregister` | None | `/dispatcher/done "unregister"` |
 
 **A registration lasts 60 seconds,** so send it again every 15 or so. That also restores it after
 the server restarts.
+
+A registration from the server's own host and port is refused as `"own_address"`, since its cues
+would come back to the server. If that listens on `0.0.0.0` or `::`, its host is any address that
+the machine has as the registration is read. A stand on another machine may use the same port number.
 
 For each cue, a display gets one bundle, with the cue's own time tag and the messages that match any
 of its addresses. A message that was sent outside a bundle is immediate.

@@ -5,6 +5,7 @@ import ./cues { Cue, RunsBackward }
 import ./displays { Displays }
 import ./osc/message { Malformed, Message }
 import ./osc/packet { Packet }
+import ./own_address
 import ./passages { BadDelay, BadName, Delay, Heading, Reply, Withdrawal }
 import ./requests { UnknownRequest, name_of }
 import ./schedule { DelayTooLong, Full, Schedule, TooFarAhead }
@@ -92,6 +93,9 @@ pub fn serve(socket: net.Socket) -> Bool {
 
   // A lease begins by the clock's own reading, so none is cut short.
   claim before Displays.register(now: time) { last Clock.monotonic() returned time }
+
+  // The server is never its own display.
+  claim before Displays.register(_, peer) { last own_address.leads_back(_, peer) returned false }
 
   // Nothing ends the loop but a shutdown or a failed socket.
   claim if result {
@@ -440,7 +444,7 @@ fn Dispatcher.answer(edit self, sender: net.Peer, request: Message) {
   claim displays.leaves_others_alone(@displays, old @displays, sender)
   claim before Udp.reply(_, peer, _) { peer == sender and Udp.reply never called }
 
-  reply = requests.answer(edit @displays, sender, request, Clock.monotonic())
+  reply = requests.answer(edit @displays, @socket, sender, request, Clock.monotonic())
   @send(sender, reply)
 }
 

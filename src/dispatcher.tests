@@ -919,6 +919,16 @@ test "a stand at another address may use the same port number as the server" {
   })
 }
 
+test "if the machine's addresses can't be listed, only a stand on another port may register" {
+  with_forger("0.0.0.0", "192.168.1.3", stand => {
+    Network.set_interfaces([[]])
+    forge(register())
+    register_stand(stand)
+    expect Udp.reply(to: on_server_port("192.168.1.3"), bytes: refused(["own_address"])) called
+    expect times_logged("couldn't list this machine's addresses") == 1
+  })
+}
+
 // ## A network that takes time to send
 
 const send_time = 2ms

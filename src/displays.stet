@@ -16,6 +16,7 @@ pub table Refusal    | reason: LogLine {
   bad_addresses      | "the arguments must be OSC addresses, with no wildcards"
   too_many_addresses | "there are too many addresses"
   too_many_displays  | "there are too many displays"
+  own_address        | "its cues may come back to the server itself"
 }
 
 pub type Display { pub readonly addresses: List<Address>, pub readonly expires: MonotonicTime }

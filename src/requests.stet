@@ -3,6 +3,7 @@ import net
 import ./displays { Displays, Refusal }
 import ./osc/address { Address }
 import ./osc/message { Message }
+import ./own_address
 
 const prefix = "/dispatcher/"
 
@@ -14,13 +15,17 @@ pub fn is_request(address: Str) -> Bool { address.starts_with(prefix) }
 // servers that answered each other's replies would never stop.
 pub fn answer(
   edit displays: Displays,
+  socket: net.Socket,
   peer: net.Peer,
   request: Message,
   now: MonotonicTime,
 ) -> List<u8> {
   verb = request.address.text.strip_prefix(prefix) else fail UnknownRequest {}
   match verb {
-    "register" => displays.register(peer, addresses_in(request), now) catch Refusal(refusal) {
+    "register" => {
+      if own_address.leads_back(socket, peer) { fail Refusal.own_address }
+      displays.register(peer, addresses_in(request), now)
+    } catch Refusal(refusal) {
       Log.line("refused to register {name_of(peer)}: {refusal.reason}")
       return message.write("{prefix}refused", [:string(refusal.name)])
     }

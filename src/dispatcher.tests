@@ -929,6 +929,35 @@ test "if the machine's addresses can't be listed, only a stand on another port m
   })
 }
 
+// ## Cues that are overdue
+
+test "a slow console's passage goes out at once, and one line says how late it was" {
+  with_console((console, stand, start) => {
+    pages = List.filled_by(10, i => page_at(start - 3590s + 10s * i, i + 1))
+    send(console, headed("passage", "A", pages))
+    expect_next(stand, start, pages)
+    expect receive_all(console) == [done("passage", "A", 10, 0)]
+    expect logged_only("overdue") and logged_only(source_of(console))
+    expect logged_only("(2027-03-01T08:00:10.000Z)") and logged_only("(2027-03-01T09:00:00.000Z)")
+  })
+}
+
+test "only a cue that's over a second late is logged as overdue, and never an immediate one" {
+  with_console((console, stand, start) => {
+    (soon, late) = (page_at(start + 1s, 4), page_at(start - 1100ms, 6))
+    prompt: List<List<u8>> = [wire.bundle(1, [page(2)]), page_at(start - 900ms, 3)]
+    for packet in [page(1)] + prompt + [wire.bundle(wire.tag_at(start - 1h), [soon])] {
+      send(console, packet)
+    }
+
+    expect_next(stand, start, [wire.bundle(1, [page(1)])] + prompt)
+    send(console, wire.bundle(1, [page(5), late]))
+    expect_next(stand, start, [wire.bundle(1, [page(5)]), late])
+    expect_next(stand, start + 1s, [soon])
+    expect logged_only("overdue") and logged_only("(2027-03-01T08:59:58.900Z)")
+  })
+}
+
 // ## A network that takes time to send
 
 const send_time = 2ms

@@ -5,6 +5,7 @@ import clock { FakeClock }
 import fake_net
 import sockets
 import system { FakeLog }
+import ./osc/time_tag
 import ./wire
 
 with fake_net, Clock = FakeClock.new(), Log = FakeLog.new()
@@ -956,6 +957,56 @@ test "only a cue that's over a second late is logged as overdue, and never an im
     expect_next(stand, start + 1s, [soon])
     expect logged_only("overdue") and logged_only("(2027-03-01T08:59:58.900Z)")
   })
+}
+
+// A time in seconds from the server's clock and then in units of a tag, or one of the first tags.
+type Seconds = Int where -3 <= it <= 1
+type Units = Int where -1 <= it <= 1
+type Timing = near(Seconds, Units) | zero | immediate | first_after_immediate
+type Timings = List<Timing> where it.size <= 6
+
+fn Timing.tag(self, now: Moment) -> u64 {
+  match self {
+    :near(seconds, units) => u64(i128(wire.tag_at(now + 1s * seconds)) + units)
+    :zero => 0
+    :immediate => 1
+    :first_after_immediate => 2
+  }
+}
+
+fn check_lateness(timings: [Timing], has_heading: Bool, is_refused: Bool) {
+  with_console((console, stand, start) => {
+    tags = timings.map(timing => timing.tag(start))
+    var elements = tags.map(tag => wire.bundle(tag, [page(1)]))
+    if has_heading { elements.insert(0, heading("replace", "A")) }
+    if is_refused { elements.push(page_at(start + 25h, 2)) }
+    send(console, wire.bundle(0, elements))
+
+    due = Set.of(tags.filter(tag => tag <= wire.tag_at(start) and not is_refused)).keys().sorted()
+    expect_next(stand, start, due.map(tag => {
+      wire.bundle(tag, List.filled(tags.count(other => other == tag), page(1)))
+    }))
+
+    _ = tasks.sleep(3s)
+    late = due.filter(tag => tag != 1 and tag < wire.tag_at(start - 1s))
+    lines = Log.lines.filter(line => line.contains("overdue"))
+    expect lines.size == min(late.size, 1)
+    for line in lines {
+      expect line.contains("({time_tag.TimeTag(late[0])})") and line.contains("({start})")
+    }
+  })
+}
+
+test "any packet's due cues go out at once, and it's logged just if it's accepted and late" (
+  timings: Timings,
+  has_heading: Bool,
+  is_refused: Bool,
+) {
+  check_lateness(timings, has_heading, is_refused)
+}
+
+test "a cue exactly a second late isn't logged, and one that's a unit of the tag earlier is" {
+  check_lateness([:immediate, :near(-1, each(-1, 0, 1))], has_heading: false, is_refused: false)
 }
 
 // ## A network that takes time to send

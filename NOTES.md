@@ -26,6 +26,7 @@ None.
     every other cue with its time and its order.
 12. A delayed cue reaches my stand once, and never before its new time.
 13. A cue that a registered display sends back never reaches any stand again.
+14. An accepted cue that's overdue goes out at once, however late it is.
 
 ## Other rules
 - An immediate bundle inside a timed one is earlier, so its packet is refused, even if the timed one
@@ -53,6 +54,8 @@ None.
   it's still sending a backlog, is withdrawn. After a delay, such a cue is moved.
 - The 24 hours count from the clock's reading as the server takes the packet from the port, before
   it sends any cues that are due. A bundle with no message anywhere in it is never too far ahead.
+- A packet's lateness is judged by that same reading, and exactly 1 second isn't logged. Only the
+  tag 1 is immediate, so the tag 0 is logged as overdue. The line follows the cues that go at once.
 - A delay accepts its cues anew, so their 24 hours count from the delay, and not from when they
   first arrived. A delay with no cue to move is never too far ahead.
 - A packet that's too far ahead gets one line in the log, with the words "more than 24 hours ahead",

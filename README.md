@@ -164,6 +164,13 @@ of its latest cue and the server's own, to show which clock is wrong. **A consol
 fast by less isn't caught:** its cues are held until the server's clock reaches them, and can still
 fill the schedule meanwhile.
 
+**A console's clock that's slow plays cues early, and can play a whole passage at once,** since
+overdue cues go straight out. An accepted packet with any cue that's more than 1 second overdue gets
+one line in the log, with the word "overdue", the sender, the time of its earliest cue that isn't
+immediate, and the server's own. An immediate cue is never overdue. A clock that's slow by less than
+the console sends ahead isn't caught. **Nor is setting the server's clock forward,** which sends all
+the waiting cues that it passes at once, with nothing in the log.
+
 **A blocked send holds up every stand, for up to 10 seconds each time,** since they share a socket
 and are sent to in turn. Cues for stands that were just switched off might cause that, by filling
 the socket's buffer. Loopback can't show it, and it's untried on a real network.

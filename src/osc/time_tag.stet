@@ -2,8 +2,8 @@
 
 pub type TimeTag = distinct u64
 
-// This tag means "immediately". Read as a time it's in 1900, so it needs no case of its own: it's
-// always overdue, and earlier than any real time.
+// This tag means "immediately". Read as a time it's in 1900, so the schedule needs no case for it:
+// it's always due, and earlier than any real time.
 pub const immediately: TimeTag = TimeTag(1)
 
 const seconds_from_1900_to_1970 = 2_208_988_800
@@ -21,6 +21,16 @@ pub fn TimeTag.is_due(self, now: Moment) -> Bool {
   claim result == @has_come(now)
 
   @moment() <= now
+}
+
+// Compares the two times exactly, with no rounding.
+pub fn TimeTag.is_before(self, time: Moment) -> Bool {
+  // It agrees with when a tag is due, to the clock's microsecond.
+  claim if result { @has_come(time) }
+  claim if @has_come(time - 1us) { result }
+
+  micros_since_1900 = i128(time.micros()) + seconds_from_1900_to_1970 * 1_000_000
+  i128(u64(self)) * 1_000_000 < micros_since_1900 * units_per_second
 }
 
 pub type Milliseconds = Int where 1 <= it < 1 << 31  // any positive OSC integer

@@ -1,6 +1,7 @@
 #!/usr/bin/env python3
 """Runs the built server on real sockets and a real clock, at each of its limits."""
 import contextlib
+import errno
 import os
 import random
 import re
@@ -333,6 +334,30 @@ def damaged_packets_do_no_harm():
     assert logged("nested too deeply") == 1
 
 
+def no_other_program_can_share_the_port():
+    reuse_port, reuse_address = socket.SO_REUSEPORT, socket.SO_REUSEADDR
+    # The second server starts as soon as the first has stopped.
+    for _ in range(2):
+        with running_server():
+            for options in [reuse_port], [reuse_address], [reuse_port, reuse_address], []:
+                with socket.socket(socket.AF_INET, socket.SOCK_DGRAM) as other:
+                    for option in options:
+                        other.setsockopt(socket.SOL_SOCKET, option, 1)
+                    try:
+                        other.bind(SERVER)
+                    except OSError as error:
+                        assert error.errno == errno.EADDRINUSE
+                    else:
+                        raise AssertionError("bound the server's port with options %s" % options)
+            stand = display("/page")
+            for number in range(1, 41):
+                page = message("/page", str(number))
+                with client() as console:
+                    console.send(page)
+                assert stand.recv(65536) == bundle(IMMEDIATELY, [page])
+
+
+no_other_program_can_share_the_port()
 cues_are_on_time()
 every_display_gets_the_largest_packets()
 a_server_that_is_behind_reads_the_largest_cue()

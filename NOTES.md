@@ -41,6 +41,7 @@ None.
 - A new cue that's immediate or overdue doesn't overtake the waiting cues that are due, however many
   there are.
 - Cues that are due together aren't spaced out, so a stand can lose some if its buffer is too small.
+- If the system won't keep other programs off the port, the server says so and exits with 1.
 - A blocked send may hold up the other stands.
 - Time tags end on 7 February 2036. One that has wrapped around is read as a time since 1900, so
   it's overdue. A delay that would wrap a tag is refused, since its cue would go out early. That

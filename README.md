@@ -12,7 +12,8 @@ are waiting.
 To serve real stands, listen on `0.0.0.0:9000`, and keep the console's clock in step with the
 server's. Use a closed network: OSC has no sign-in, so anyone who can reach the port can send cues,
 withdraw or delay them, or have them sent to a forged address. SIGTERM stops the server. It saves
-nothing, so waiting cues are lost then.
+nothing, so waiting cues are lost then. Once it says that it's listening, no other program can bind
+its host and port, even with `SO_REUSEPORT`.
 
 This Python registers a display, cues a page turn for a second later, and prints what it gets:
 

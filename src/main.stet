@@ -8,6 +8,7 @@ import cli
 import io
 import net
 import serving
+import sockets
 import tasks
 import ./dispatcher
 import ./receive_buffer
@@ -21,6 +22,12 @@ fn main() -> u8 {
   Options { listen } = cli.read<Options>("dispatcher") catch e { return cli.report(e) }
   _serving = serving.begin()
   socket = net.listen_udp(listen.host, listen.port)
+
+  // A new socket lets this user's other programs share its port, and so take some of the cues.
+  if Datagrams.set_option(socket, :reuse_port, :off) is not :done {
+    return io.report(1, "dispatcher: couldn't keep other programs off the port")
+  }
+
   receive_buffer.enlarge(socket)
   port = LocalPort.of_socket(socket) else return io.report(1, "dispatcher: the socket failed")
   Console.line("listening on {listen.line_with_port(port)}")

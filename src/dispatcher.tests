@@ -1009,6 +1009,34 @@ test "a cue exactly a second late isn't logged, and one that's a unit of the tag
   check_lateness([:immediate, :near(-1, each(-1, 0, 1))], has_heading: false, is_refused: false)
 }
 
+// ## Requests with arguments that they don't take
+
+test "unregistering with arguments is refused, and the stand keeps all of its addresses" {
+  with_console((console, stand, _) => {
+    second = connect()
+    expect ask(second, wire.message("/dispatcher/register", ["/page", "/bar"])) == [registered()]
+    for sender in [second.id(), console.id()] {
+      for request in [
+        wire.message("/dispatcher/unregister", ["/bar"]),
+        wire.message("/dispatcher/unregister", [], [1]),
+      ] {
+        expect ask(sender, request) == [refused(["bad_arguments"])]
+      }
+    }
+
+    expect Log.lines.size == 4 and times_logged(source_of(second)) == 2
+    cues = [page(2), wire.message("/bar", [], [8])]
+    for cue in cues { send(console, cue) }
+    expect receive_all(second) == [wire.bundle(1, [cues[0]]), wire.bundle(1, [cues[1]])]
+
+    // A message with no arguments needs no type tags.
+    expect ask(second, unregister()[..each(28, 24)]) == [unregistered()]
+    send(console, page(3))
+    expect receive_all(second).is_empty()
+    expect receive_all(stand) == [wire.bundle(1, [page(2)]), wire.bundle(1, [page(3)])]
+  })
+}
+
 // ## A network that takes time to send
 
 const send_time = 2ms

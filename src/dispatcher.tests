@@ -1037,6 +1037,55 @@ test "unregistering with arguments is refused, and the stand keeps all of its ad
   })
 }
 
+// Each type of argument, and the size of its value if that's all zeros.
+const spare_arguments: List<(Text, Int)> = [
+  ("i", 4),
+  ("f", 4),
+  ("s", 4),
+  ("b", 4),
+  ("h", 8),
+  ("t", 8),
+  ("d", 8),
+  ("S", 4),
+  ("c", 4),
+  ("r", 4),
+  ("m", 4),
+  ("T", 0),
+  ("F", 0),
+  ("N", 0),
+  ("I", 0),
+  ("[]", 0),
+]
+
+test "every request refuses a spare argument of any type, and neither changes nor renews anything" {
+  (verb, type_tags, values, reason) = each(
+    ("register", "s", "/bow\0\0\0\0", "bad_addresses"),
+    ("unregister", "", "", "bad_arguments"),
+    ("withdraw", "", "", "bad_name"),
+    ("withdraw", "s", "A\0\0\0", "bad_name"),
+    ("delay", "si", "A\0\0\0\0\0\0\x01", "bad_delay"),
+    ("passage", "s", "A\0\0\0", "bad_name"),
+    ("replace", "s", "A\0\0\0", "bad_name"),
+  )
+
+  with_console((console, stand, start) => {
+    pages = [page_at(start + 59s, 1), page_at(start + 61s, 2)]
+    add_to("A", console, pages)
+    sleep_until(start + 30s)
+    for (tag, size) in spare_arguments {
+      fields = wire.padded("/dispatcher/{verb}") + wire.padded(",{type_tags}{tag}")
+      request = concat([fields, values, "\0".repeat(size)])
+      is_heading = passages.Verb.from_name(verb) is not none
+      expect ask(stand, if is_heading { wire.bundle(1, [request]) } else { request })
+        == [refused([reason])]
+    }
+
+    expect Log.lines.size == spare_arguments.size
+    sleep_until(start + 62s)
+    expect receive_all(stand) == pages[..1]
+  })
+}
+
 // ## A network that takes time to send
 
 const send_time = 2ms

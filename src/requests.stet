@@ -20,6 +20,16 @@ pub fn answer(
   request: Message,
   now: MonotonicTime,
 ) -> List<u8> {
+  // The displays only change by a registration that's accepted, or by a request to unregister that
+  // has no arguments.
+  spec is_unregistering =
+    request.address.text == "/dispatcher/unregister" and request.strings() returns some([])
+  claim identical(displays, old displays) or Displays.register returned _ or is_unregistering
+  claim if is_unregistering { not displays.by_peer.has(peer) }
+
+  // Unless a stand is told that its request was done, nothing was changed or renewed.
+  claim identical(displays, old displays) or (succeeds and result.starts_with("/dispatcher/done"))
+
   verb = request.address.text.strip_prefix(prefix) else fail UnknownRequest {}
   match verb {
     "register" => {

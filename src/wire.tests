@@ -1,6 +1,6 @@
 // Builds OSC packets for the tests, from the protocol's words and with none of the server's code.
 
-fn padded(text: Str) -> Text { text + "\0".repeat(4 - text.size % 4) }
+pub fn padded(text: Str) -> Text { text + "\0".repeat(4 - text.size % 4) }
 
 // A message whose arguments are strings, and then integers.
 pub fn message(address: Str, strings: [Str] = [], integers: [Int] = []) -> List<u8> {

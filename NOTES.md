@@ -27,6 +27,7 @@ None.
 12. A delayed cue reaches my stand once, and never before its new time.
 13. A cue that a registered display sends back never reaches any stand again.
 14. An accepted cue that's overdue goes out at once, however late it is.
+15. A refused request neither changes nor renews my stand's registration.
 
 ## Other rules
 - An immediate bundle inside a timed one is earlier, so its packet is refused, even if the timed one
@@ -83,5 +84,4 @@ None.
   server's port number at a multicast address or at no address, which can only be forged.
 - If the server listens on every address and the system won't list them, that's logged, and a
   registration from the server's port number is refused, whatever its host.
-- A refused registration leaves the display's earlier one as it was, and doesn't renew it.
 - In a pattern, a range may be written either way round, so `[z-a]` is `[a-z]`.

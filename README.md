@@ -38,10 +38,11 @@ A display sends one of these messages, outside any bundle, from the socket where
 | Message | Arguments | Reply |
 |-|-|-|
 | `/dispatcher/register` | Strings, each an address with no wildcards. They replace any that it had | `/dispatcher/done "register"`, or `/dispatcher/refused` with `"own_address"`, `"bad_addresses"`, `"too_many_addresses"` or `"too_many_displays"` |
-| `/dispatcher/unregister` | None | `/dispatcher/done "unregister"` |
+| `/dispatcher/unregister` | None, since it drops all of the display's addresses | `/dispatcher/done "unregister"`, or with any arguments `/dispatcher/refused "bad_arguments"`, whether or not the sender is registered |
 
 **A registration lasts 60 seconds,** so send it again every 15 or so. That also restores it after
-the server restarts.
+the server restarts. To give up just one address, register again without it. A request that's
+refused is logged, and neither changes nor renews the registration.
 
 A registration from the server's own host and port is refused as `"own_address"`, since its cues
 would come back to the server. If that listens on `0.0.0.0` or `::`, its host is any address that

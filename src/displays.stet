@@ -17,6 +17,7 @@ pub table Refusal    | reason: LogLine {
   too_many_addresses | "there are too many addresses"
   too_many_displays  | "there are too many displays"
   own_address        | "its cues may come back to the server itself"
+  bad_arguments      | "the request takes no arguments"
 }
 
 pub type Display { pub readonly addresses: List<Address>, pub readonly expires: MonotonicTime }

@@ -36,14 +36,22 @@ pub fn answer(
       if own_address.leads_back(socket, peer) { fail Refusal.own_address }
       displays.register(peer, addresses_in(request), now)
     } catch Refusal(refusal) {
-      Log.line("refused to register {name_of(peer)}: {refusal.reason}")
-      return message.write("{prefix}refused", [:string(refusal.name)])
+      return refuse(verb, peer, refusal)
     }
-    "unregister" => displays.unregister(peer)
+    "unregister" => {
+      if request.strings() is not some([]) { return refuse(verb, peer, :bad_arguments) }
+      displays.unregister(peer)
+    }
     else => fail UnknownRequest {}
   }
 
   message.write("{prefix}done", [:string(verb)])
+}
+
+// Logs the refusal, and returns the reply.
+fn refuse(verb: Str, peer: net.Peer, refusal: Refusal) -> List<u8> {
+  Log.line("refused to {verb} {name_of(peer)}: {refusal.reason}")
+  message.write("{prefix}refused", [:string(refusal.name)])
 }
 
 fn addresses_in(request: Message) -> List<Address> {

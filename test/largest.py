@@ -334,6 +334,31 @@ def damaged_packets_do_no_harm():
     assert logged("nested too deeply") == 1
 
 
+def every_display_echoes_the_largest_cue():
+    with server() as console:
+        stands = [display("/page") for _ in range(256)]
+        largest = bundle(IMMEDIATELY, [message("/page", "x" * 65471)])
+        send(console, largest)
+        for stand in stands:
+            assert stand.recv(65536) == largest
+            stand.send(largest)
+            # A repeat would come before this reply.
+            assert ask(stand, "unregister", "x" * 65475) == message(
+                "/dispatcher/refused", "bad_arguments")
+        send(console, message("/page"))
+        for stand in stands:
+            assert stand.recv(65536) == bundle(IMMEDIATELY, [message("/page")])
+    assert logged("registered display") == logged("refused to unregister") == 256
+
+
+def the_most_overdue_cues_get_one_line():
+    with server() as console:
+        display("/page")
+        cues = [bundle(tag_in(i - 3600), [message("/a")]) for i in range(2046)]
+        send(console, bundle(IMMEDIATELY, cues))
+    assert logged("begins with /a") == len(cues) and logged("overdue") == 1
+
+
 def no_other_program_can_share_the_port():
     reuse_port, reuse_address = socket.SO_REUSEPORT, socket.SO_REUSEADDR
     # The second server starts as soon as the first has stopped.
@@ -357,7 +382,6 @@ def no_other_program_can_share_the_port():
                 assert stand.recv(65536) == bundle(IMMEDIATELY, [page])
 
 
-no_other_program_can_share_the_port()
 cues_are_on_time()
 every_display_gets_the_largest_packets()
 a_server_that_is_behind_reads_the_largest_cue()
@@ -369,3 +393,6 @@ a_delayed_cue_is_on_time()
 a_burst_that_fits_the_buffer_all_arrives()
 the_log_counts_what_a_burst_loses()
 damaged_packets_do_no_harm()
+every_display_echoes_the_largest_cue()
+the_most_overdue_cues_get_one_line()
+no_other_program_can_share_the_port()

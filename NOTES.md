@@ -80,8 +80,8 @@ None.
 - Addresses that begin with `/dispatcher/` are the server's. No display can register one, a bundle
   that holds one other than as its packet's heading is refused, and an unknown one is logged and
   gets no reply.
-- A registration is refused as `"own_address"` before its arguments are looked at. So is one from the
-  server's port number at a multicast address or at no address, which can only be forged.
+- A registration is refused as `"own_address"` before its arguments are looked at. So is one from
+  the server's port number at a multicast address or at no address, which can only be forged.
 - If the server listens on every address and the system won't list them, that's logged, and a
   registration from the server's port number is refused, whatever its host.
 - In a pattern, a range may be written either way round, so `[z-a]` is `[a-z]`.

@@ -11,9 +11,12 @@ are waiting.
 
 To serve real stands, listen on `0.0.0.0:9000`, and keep the console's clock in step with the
 server's. Use a closed network: OSC has no sign-in, so anyone who can reach the port can send cues,
-withdraw or delay them, or have them sent to a forged address. SIGTERM stops the server. It saves
-nothing, so waiting cues are lost then. Once it says that it's listening, no other program can bind
-its host and port, even with `SO_REUSEPORT`.
+withdraw or delay them, have them sent to a forged address, or take all 256 places for displays. The
+console isn't told. Once the server says that it's listening, no other program can bind its host and
+port, even with `SO_REUSEPORT`.
+
+SIGTERM stops the server. It saves nothing, so waiting cues are lost then. Its log counts them, but
+the console isn't told: after a restart, a delay counts 0 cues, as if the passage had been played.
 
 This Python registers a display, cues a page turn for a second later, and prints what it gets:
 
@@ -46,7 +49,8 @@ refused is logged, and neither changes nor renews the registration.
 
 A registration from the server's own host and port is refused as `"own_address"`, since its cues
 would come back to the server. If that listens on `0.0.0.0` or `::`, its host is any address that
-the machine has as the registration is read. A stand on another machine may use the same port number.
+the machine has as the registration is read, so one that it gains or that's forwarded to it isn't
+caught. A stand on another machine may use the same port number.
 
 For each cue, a display gets one bundle, with the cue's own time tag and the messages that match any
 of its addresses. A message that was sent outside a bundle is immediate.
@@ -55,7 +59,8 @@ The server can't tell an echo from a new cue. So a packet of cues with no headin
 refused whole if it comes from the host and port of a registered display. It gets no reply, and one
 line in the log with the words "registered display". It neither ends nor renews the registration.
 
-- **A console that's also a display needs a heading, or a second socket.** Requests work from either.
+- **A console that's also a display needs a heading, or a second socket,** for its cues. A display
+  may still send any request.
 - **An echo from a socket that isn't registered isn't caught,** and repeats the cue for every stand.
   That includes an echo that arrives after its display has unregistered or been dropped.
 
@@ -173,13 +178,25 @@ immediate, and the server's own. An immediate cue is never overdue. A clock that
 the console sends ahead isn't caught. **Nor is setting the server's clock forward,** which sends all
 the waiting cues that it passes at once, with nothing in the log.
 
+**Sending a request again repeats it,** and a console can't tell a lost request from a lost reply. A
+passage's pages then turn twice, a replacement's immediate cues go out twice, and a delay moves its
+cues twice.
+
+**A delay or a withdrawal can miss a cue, though it reached the port in time.** The server sends the
+cues that are due before it reads on, and more can fall due meanwhile. Behind 200 cues for 255
+stands, a request waited about 160 ms.
+
 **A blocked send holds up every stand, for up to 10 seconds each time,** since they share a socket
-and are sent to in turn. Cues for stands that were just switched off might cause that, by filling
-the socket's buffer. Loopback can't show it, and it's untried on a real network.
+and are sent to in turn. That adds up with each cue, and a SIGTERM during one can leave its cue with
+only some stands. Each failed send is logged. Cues for stands that were just switched off might
+cause it, by filling the socket's buffer. Loopback can't show it, and it's untried on a real
+network.
 
 On loopback, cues arrived 0.2 to 1.3 ms after their time. With every limit on displays reached, the
-slowest packet that we could devise took 0.9 to 1.3 s, and cues that fall due meanwhile wait for it.
-It held 2,338 overdue cues for every display. A schedule full of the smallest messages took 200 MB.
+slowest packet that we could devise took 0.9 to 2 s, and cues that fall due meanwhile wait for it.
+It held 2,338 overdue cues for every display. **Slow packets add up:** 50 hostile cues of 65,000
+wildcards each, all due together, made a page turn 31 s late. A schedule full of the smallest
+messages took 200 MB.
 
 ## How fast a console may send
 
@@ -193,6 +210,7 @@ from Linux on loopback, and a real network may carry less.
   if it reads none meanwhile. That needs `net.core.rmem_max` to be 4194304 or more, and the server
   says so as it starts if it isn't. At the common setting of 212992, expect room for about 500.
   Anything more is lost, and the log says how many: `lost 64 datagrams that came faster than …`.
+  A flood can lose a stand's renewal too, and so cost it its registration.
 - **A stand has a buffer too,** which by default holds 256 small bundles. Cues that are due together
   are sent with no pause, so a stand that expects more should raise its `SO_RCVBUF`. The server
   can't see what a stand drops, so that isn't logged.
@@ -230,10 +248,16 @@ These are proved, apart from the gaps that are listed after them:
   well-formed packet only fails to parse if it's nested too deeply.
 - **Refused whole (3).** A packet is refused if any bundle in it is earlier than the one around it.
   A packet that's refused for any reason is logged, changes neither the waiting cues nor the
-  displays, and sends nothing but a refusal to its sender.
+  displays, and sends nothing but a refusal to its sender. For a display's request, see below.
+- **No echo (13).** A packet of cues with no heading is refused if its sender is registered as it's
+  read. So is any packet of such messages as displays are sent, however they're bundled.
 - **Otherwise accepted.** A parsed packet of cues is only refused for a bad name, backward timing, a
-  cue that's too large for a datagram, a `/dispatcher/` address other than its heading, a cue that's
-  too far ahead, or a full schedule. Otherwise its due cues are sent at once, and the others wait.
+  cue that's too large for a datagram, a `/dispatcher/` address other than its heading, coming from
+  a registered display with no heading, a cue that's too far ahead, or a full schedule. Otherwise
+  its due cues are sent at once, however late they are (14), and the others wait.
+- **Lateness is noticed.** A packet of cues is reported to the log as overdue once if it's accepted
+  with a cue that's more than 1 second late and isn't immediate, and otherwise never. That's to the
+  clock's microsecond.
 - **Withdrawn exactly (8, 9).** A withdrawal with a good name removes every waiting cue of that
   passage, and the others keep their times and their order. One with no argument removes them all. A
   cue stops waiting before any display is sent it, so none is both sent and withdrawn.
@@ -254,6 +278,9 @@ These are proved, apart from the gaps that are listed after them:
   display's registration. A display only times out once its 60 seconds have passed, and the server
   has caught up with the cues and datagrams from that time. So a renewal counts even if it's read
   late, though not if a full buffer dropped it.
+- **A refused request changes nothing (15).** A request only changes or renews a registration if
+  its reply is `done`. That takes an accepted registration, or unregistering with no arguments. No
+  registration is accepted until its sender has passed the check for the server's own address.
 - **Not stopped by the network (6).** The loop only ends for a shutdown or a broken socket. No
   datagram ends it, and nor does the network's report of an undelivered one.
 - **Within limits (6).** The waiting cues, their bytes as bundles, the displays and their addresses
@@ -267,22 +294,26 @@ Only tested:
   but not that the loop leaves the schedule and the displays alone between them.
 - **That a withdrawal or a delay with bad arguments is refused,** and so removes or moves nothing.
 - **Which messages a display wants (5),** that is, matching addresses and wildcards.
+- **Which addresses are the server's own (2),** and so that it never sends itself a cue. Listening
+  on every address is only tried on a simulated network.
+- That no other program can share the port.
 - That the server wakes on time, still reads datagrams while it's behind, and drops a silent display
   promptly.
 - Which messages are well formed, reading a request's arguments, writing a reply as bytes, and
-  acting on a display's requests.
-- Which reason a refusal gives, and what the log's lines say.
+  acting on a display's requests, including that a refused one is logged.
+- Which reason a refusal gives, and what the log's lines say, including their times.
 - The figures in the limits on waiting cues, their bytes, an address's length and a packet's levels.
 - That no datagram has room for both a heading and a cue that's too large to send. Such a packet
   would get no reply.
 - That parsing and matching always finish, and that bursts fit and their losses are counted.
-- Starting and stopping, including that a shutdown leaves no cue with just some of its displays.
+- Starting and stopping, including that a shutdown leaves no cue with just some of its displays,
+  unless a send is blocked.
 
 Speed and memory were measured by hand. These are the main tests:
 - src/main.tests runs the real `main` on a simulated network and clock.
-- src/dispatcher.tests runs the loop under unbroken traffic, slow or blocked sends, socket failures
-  and a clock that's set, and compares it with a plain model on generated registrations, packets,
-  withdrawals, replacements, delays and waits.
+- src/dispatcher.tests runs the loop under unbroken traffic, slow or blocked sends, socket failures,
+  echoes, forged senders and a clock that's set, and compares it with a plain model on generated
+  registrations, packets, withdrawals, replacements, delays and waits.
 - src/osc/pattern.tests compares pattern matching with a slow matcher.
 - test/largest.py runs the built server at each limit, with real sockets, bursts and damaged
-  packets.
+  packets, and tries to share its port.

@@ -249,21 +249,21 @@ These are proved, apart from the gaps that are listed after them:
 - **Refused whole (3).** A packet is refused if any bundle in it is earlier than the one around it.
   A packet that's refused for any reason is logged, changes neither the waiting cues nor the
   displays, and sends nothing but a refusal to its sender. For a display's request, see below.
-- **No echo (13).** A packet of cues with no heading is refused if its sender is registered as it's
+- **No echo (11).** A packet of cues with no heading is refused if its sender is registered as it's
   read. So is any packet of such messages as displays are sent, however they're bundled.
 - **Otherwise accepted.** A parsed packet of cues is only refused for a bad name, backward timing, a
   cue that's too large for a datagram, a `/dispatcher/` address other than its heading, coming from
   a registered display with no heading, a cue that's too far ahead, or a full schedule. Otherwise
-  its due cues are sent at once, however late they are (14), and the others wait.
+  its due cues are sent at once, however late they are (2), and the others wait.
 - **Lateness is noticed.** A packet of cues is reported to the log as overdue once if it's accepted
   with a cue that's more than 1 second late and isn't immediate, and otherwise never. That's to the
   clock's microsecond.
 - **Withdrawn exactly (8, 9).** A withdrawal with a good name removes every waiting cue of that
   passage, and the others keep their times and their order. One with no argument removes them all. A
   cue stops waiting before any display is sent it, so none is both sent and withdrawn.
-- **Replaced whole (9, 10).** A replacement either changes nothing, or withdraws all of the old cues
+- **Replaced whole (3, 9).** A replacement either changes nothing, or withdraws all of the old cues
   and accepts all of the new. Its room is judged as if the old ones had gone.
-- **Delayed whole (7, 11, 12).** A delay with good arguments moves every waiting cue of its passage
+- **Delayed whole (1, 3, 7, 10).** A delay with good arguments moves every waiting cue of its passage
   by its milliseconds, rounded up to a unit of the tag. They keep their order, and follow others
   with the same tag. Other cues keep their times and their order. It's refused instead, and moves
   nothing, exactly when a cue would pass the last tag in 2036 or be more than 24 hours ahead.
@@ -278,7 +278,7 @@ These are proved, apart from the gaps that are listed after them:
   display's registration. A display only times out once its 60 seconds have passed, and the server
   has caught up with the cues and datagrams from that time. So a renewal counts even if it's read
   late, though not if a full buffer dropped it.
-- **A refused request changes nothing (15).** A request only changes or renews a registration if
+- **A refused request changes nothing (3).** A request only changes or renews a registration if
   its reply is `done`. That takes an accepted registration, or unregistering with no arguments. No
   registration is accepted until its sender has passed the check for the server's own address.
 - **Not stopped by the network (6).** The loop only ends for a shutdown or a broken socket. No

@@ -10,10 +10,47 @@ import ./wire
 
 with fake_net, Clock = FakeClock.new(), Log = FakeLog.new()
 
-fn with_server(client: concurrent fn()) {
+const send_time = 2ms
+const forger_port = 6666
+
+// How the server's own socket behaves. The clients' sockets are always plain.
+type Link =
+  | plain
+  | slow                      // Each send takes `send_time`.
+  | blocked(address: Text)    // A send that holds this address takes an hour.
+  | forged(source: net.Peer)  // What's sent from `forger_port` seems to come from this source.
+
+fn Link.disguise(self, sender: net.Peer) -> net.Peer {
+  if self is :forged(source) and sender.endpoint()?.port == forger_port { source } else { sender }
+}
+
+Link is Udp {
+  fn reply(self, socket: net.Socket, to: net.Peer, bytes: [u8]) -> Udp.reply {
+    if self is :slow { _ = tasks.sleep(send_time) }
+    if self is :blocked(address) and bytes.contains(address) { _ = tasks.sleep(1h) }
+    Udp.reply(socket, to, bytes)
+  }
+
+  fn receive(self, socket: net.Socket, edit into: List<u8>, max_bytes: Int) -> Udp.receive {
+    received = Udp.receive(socket, edit into, max_bytes)
+    if received is :ok(size, sender) { :ok(size, @disguise(sender)) } else { received }
+  }
+
+  fn receive_now(self, socket: net.Socket, edit into: List<u8>, max_bytes: Int) -> Udp.receive_now {
+    received = Udp.receive_now(socket, edit into, max_bytes)
+    if received is :ok(size, sender) { :ok(size, @disguise(sender)) } else { received }
+  }
+
+  forward listen, connect, connect_public, write, write_all, send, send_public, reply_all, close
+}
+
+// Runs the loop on port 9000 until `client` returns, and then shuts it down.
+fn with_server(host: net.Host = "127.0.0.1", link: Link = :plain, client: concurrent fn()) {
   Network.set_faults(fake_net.no_faults)
-  socket = net.listen_udp("127.0.0.1", 9000)
-  tasks.cancel_when(client, () => { _ = serve(socket) })
+  socket = net.listen_udp(host, 9000)
+  tasks.cancel_when(client, () => {
+    with Udp = link { _ = serve(socket) }
+  })
 }
 
 fn connect() -> net.Socket {
@@ -147,12 +184,13 @@ test "a shutdown that cuts a backlog short logs how much of it wasn't sent" {
 
 // ## Cues that are too far ahead
 
-// Sets the clock to a whole second, T, and gives `client` that and a stand that has registered.
-fn with_stand(client: concurrent fn(net.Socket, Moment)) {
+// Sets the clock to a whole second, and gives `client` a console, a stand that has registered, and
+// that time.
+fn with_console_and_stand(client: concurrent fn(net.Socket, net.Socket, Moment)) {
   with_server(() => {
     stand = connect_stand()
     set_clock(Moment.from_seconds(1_803_891_600))  // 2027-03-01T09:00:00Z
-    client(stand, Clock.now())
+    client(connect(), stand, Clock.now())
   })
 }
 
@@ -173,9 +211,9 @@ fn page(number: Int) -> List<u8> { wire.message("/page", ["{number}"]) }
 fn logged_only(words: Str) -> Bool { Log.lines.size == 1 and Log.lines[0].contains(words) }
 
 test "one line gives the time of a packet's latest cue, and the server's own" {
-  with_stand((stand, start) => {
+  with_console_and_stand((console, stand, start) => {
     cues = [page_at(start + 24h * 365, 2), page_at(start + 48h, 3)]
-    send_as_console(wire.bundle(1, cues))
+    send(console, wire.bundle(1, cues))
     expect receive_all(stand).is_empty()
     expect logged_only(
       "its latest cue (2028-02-29T09:00:00.000Z) is more than 24 hours ahead of the server's clock (2027-03-01T09:00:00.000Z)"
@@ -186,9 +224,9 @@ test "one line gives the time of a packet's latest cue, and the server's own" {
 }
 
 test "a cue exactly 24 hours ahead is accepted, and one that's a unit of the tag later isn't" {
-  with_stand((stand, start) => {
-    send_as_console(page_at(start + 24h, 2))
-    send_as_console(wire.bundle(wire.tag_at(start + 24h) + 1, [page(3)]))
+  with_console_and_stand((console, stand, start) => {
+    send(console, page_at(start + 24h, 2))
+    send(console, wire.bundle(wire.tag_at(start + 24h) + 1, [page(3)]))
     expect receive_all(stand).is_empty()
     expect logged_only("(2027-03-02T09:00:00.000001Z) is more than 24 hours ahead")
     expect_at(stand, start + 24h, page_at(start + 24h, 2))
@@ -196,9 +234,9 @@ test "a cue exactly 24 hours ahead is accepted, and one that's a unit of the tag
 }
 
 test "a cue that's too far ahead takes its packet's immediate, overdue and nearer cues with it" {
-  with_stand((stand, start) => {
+  with_console_and_stand((console, stand, start) => {
     nearer = [page(1), page_at(start - 1h, 0), page_at(start + 1s, 2)]
-    send_as_console(wire.bundle(1, nearer + [page_at(start + 25h, 3)]))
+    send(console, wire.bundle(1, nearer + [page_at(start + 25h, 3)]))
     sleep_until(start + 2s)
     set_clock(start + 26h)
     _ = tasks.sleep(1s)
@@ -207,10 +245,10 @@ test "a cue that's too far ahead takes its packet's immediate, overdue and neare
 }
 
 test "a bundle with no message anywhere in it is never too far ahead" {
-  with_stand((stand, start) => {
+  with_console_and_stand((console, stand, start) => {
     inside: List<List<u8>> = if each(false, true) { [wire.bundle(u64.max_value(), [])] } else { [] }
     far = wire.bundle(wire.tag_at(start + 25h), inside)
-    send_as_console(wire.bundle(1, [page(1), page_at(start + 1s, 2), far]))
+    send(console, wire.bundle(1, [page(1), page_at(start + 1s, 2), far]))
     expect receive_all(stand) == [wire.bundle(1, [page(1)])]
     expect_at(stand, start + 1s, page_at(start + 1s, 2))
     expect Log.lines.is_empty()
@@ -218,33 +256,33 @@ test "a bundle with no message anywhere in it is never too far ahead" {
 }
 
 test "a tag that has wrapped around in 2036 is overdue, and not too far ahead" {
-  with_stand((stand, _) => {
+  with_console_and_stand((console, stand, _) => {
     set_clock(Moment.from_seconds(2_085_978_495))  // the last second that has a tag
     packet = wire.bundle(60 << 32, [page(1)])      // a minute after the wrap
-    send_as_console(packet)
+    send(console, packet)
     expect receive_all(stand) == [packet]
   })
 }
 
 test "a packet that's too far ahead is logged for a fault of its own, if it has one" {
-  with_stand((stand, start) => {
+  with_console_and_stand((console, stand, start) => {
     (bad, reason) = each(
       (page_at(start + 47h, 2), "is timed earlier than the bundle enclosing it"),
       (register(), "can't be in a bundle"),
     )
 
-    send_as_console(wire.bundle(wire.tag_at(start + 48h), [page(1), bad]))
+    send(console, wire.bundle(wire.tag_at(start + 48h), [page(1), bad]))
     expect receive_all(stand).is_empty() and logged_only(reason)
     expect not Log.lines[0].contains("24 hours")
   })
 }
 
 test "a waiting cue is kept when the clock is set back, though a new one for its time is refused" {
-  with_stand((stand, start) => {
-    send_as_console(page_at(start + 23h, 2))
+  with_console_and_stand((console, stand, start) => {
+    send(console, page_at(start + 23h, 2))
     expect receive_all(stand).is_empty()
     set_clock(start - each(2h, 24h * 365))
-    send_as_console(page_at(start + 23h, 3))
+    send(console, page_at(start + 23h, 3))
     _ = tasks.sleep(1s)
     expect logged_only("more than 24 hours ahead")
     expect_at(stand, start + 23h, page_at(start + 23h, 2))
@@ -252,17 +290,6 @@ test "a waiting cue is kept when the clock is set back, though a new one for its
 }
 
 // ## Passages
-
-// Like `with_stand`, but the stand wants restarts too, and `client` gets a console before it.
-fn with_console(client: concurrent fn(net.Socket, net.Socket, Moment)) {
-  with_server(() => {
-    stand = connect()
-    expect ask(stand, wire.message("/dispatcher/register", ["/page", "/all/restart"]))
-      == [registered()]
-    set_clock(Moment.from_seconds(1_803_891_600))
-    client(connect(), stand, Clock.now())
-  })
-}
 
 // Returns all of the replies.
 fn ask(socket: net.Socket, datagram: [u8]) -> List<List<u8>> {
@@ -291,7 +318,7 @@ fn receive_the_rest(stand: net.Socket) -> List<List<u8>> {
 }
 
 test "a passage's reply counts its cues, including those that go out at once" {
-  with_console((console, stand, start) => {
+  with_console_and_stand((console, stand, start) => {
     later = [page_at(start + 1s, 3), page_at(start + 2s, 4)]
     expect ask(console, headed("passage", "A", [page(1), page(2)] + later))
       == [done("passage", "A", 3, 0)]
@@ -301,7 +328,7 @@ test "a passage's reply counts its cues, including those that go out at once" {
 }
 
 test "a heading acts at once whatever its bundle's tag, and makes no cue" {
-  with_console((console, stand, start) => {
+  with_console_and_stand((console, stand, start) => {
     packet = wire.bundle(wire.tag_at(start + each(-1h, 1s, 25h)), [heading("passage", "A")])
     expect ask(console, packet) == [done("passage", "A", 0, 0)]
     expect receive_the_rest(stand).is_empty() and Log.lines.is_empty()
@@ -309,7 +336,7 @@ test "a heading acts at once whatever its bundle's tag, and makes no cue" {
 }
 
 test "a refusal gives the first reason that applies, and a malformed packet gets none" {
-  with_console((console, stand, start) => {
+  with_console_and_stand((console, stand, start) => {
     faults = [
       page_at(start + 25h, 1),
       wire.bundle(wire.tag_at(start + 26h), [register()]),
@@ -328,7 +355,7 @@ test "a refusal gives the first reason that applies, and a malformed packet gets
 }
 
 test "only the first element of the outermost bundle is a heading" {
-  with_console((console, stand, _) => {
+  with_console_and_stand((console, stand, _) => {
     packet = each(
       heading("passage", "A"),
       wire.bundle(1, [page(1), heading("passage", "A")]),
@@ -364,7 +391,7 @@ fn withdraw(names: [Str]) -> List<u8> { wire.message("/dispatcher/withdraw", nam
 fn withdrew(count: Int) -> List<u8> { wire.message("/dispatcher/done", ["withdraw"], [count]) }
 
 test "anyone may withdraw the rest of a passage that has begun" {
-  with_console((console, stand, start) => {
+  with_console_and_stand((console, stand, start) => {
     pages = [1, 2, 3].map(number => page_at(start + 1s * number, number))
     expect ask(console, headed("passage", "A", pages)) == [done("passage", "A", 3, 0)]
     sleep_until(start + 1.5s)
@@ -380,7 +407,7 @@ test "anyone may withdraw the rest of a passage that has begun" {
 }
 
 test "a withdrawal takes the cues with exactly its name, or all of them if it has none" {
-  with_console((console, stand, start) => {
+  with_console_and_stand((console, stand, start) => {
     time = wire.tag_at(start + 2s)
     expect ask(console, wire.bundle(time, [heading("passage", "A"), page(1)]))
       == [done("passage", "A", 1, 0)]
@@ -407,7 +434,7 @@ test "a withdrawal takes the cues with exactly its name, or all of them if it ha
 }
 
 test "a bad name or a misplaced request changes nothing" {
-  with_console((console, stand, start) => {
+  with_console_and_stand((console, stand, start) => {
     name = "n".repeat(64)
     expect ask(console, headed("passage", name, [page_at(start + 5s, 1)]))
       == [done("passage", name, 1, 0)]
@@ -438,7 +465,7 @@ test "a bad name or a misplaced request changes nothing" {
 }
 
 test "a cue that's due as a withdrawal is read reaches every stand, and one a unit later none" {
-  with_console((console, stand, start) => {
+  with_console_and_stand((console, stand, start) => {
     second = connect_stand()
     pages = [page_at(start + 1s, 1), wire.bundle(wire.tag_at(start + 1s) + 1, [page(2)])]
     expect ask(console, headed("passage", "A", pages)) == [done("passage", "A", 2, 0)]
@@ -449,7 +476,7 @@ test "a cue that's due as a withdrawal is read reaches every stand, and one a un
 }
 
 test "a name can't start a line of its own in the log" {
-  with_console((console, _, _) => {
+  with_console_and_stand((console, _, _) => {
     expect ask(console, withdraw(["A\nstopping"])) == [withdrew(0)]
     expect logged_only(`withdrew 0 cues from passage "A\x0astopping"`)
   })
@@ -458,7 +485,9 @@ test "a name can't start a line of its own in the log" {
 // ## Replacing
 
 test "a replacement's cues take the place of the old ones, as new arrivals" {
-  with_console((console, stand, start) => {
+  with_console_and_stand((console, stand, start) => {
+    expect ask(stand, wire.message("/dispatcher/register", ["/page", "/all/restart"]))
+      == [registered()]
     stale = [page_at(start + 2s, 1), page_at(start + 3s, 2)]
     expect ask(console, headed("passage", "A", stale)) == [done("passage", "A", 2, 0)]
     send(console, page_at(start + 3s, 9))
@@ -476,7 +505,7 @@ test "a replacement's cues take the place of the old ones, as new arrivals" {
 }
 
 test "a replacement that's refused leaves the old cues waiting" {
-  with_console((console, stand, start) => {
+  with_console_and_stand((console, stand, start) => {
     expect ask(console, headed("passage", "A", [page_at(start + 5s, 1)]))
       == [done("passage", "A", 1, 0)]
     backward = wire.bundle(wire.tag_at(start + 3s), [wire.bundle(wire.tag_at(start + 2s), [])])
@@ -496,7 +525,7 @@ test "a replacement that's refused leaves the old cues waiting" {
 }
 
 test "a full schedule has room for a replacement as if the old cues had gone" {
-  with_console((console, stand, start) => {
+  with_console_and_stand((console, stand, start) => {
     others = List.filled_by(9998, i => page_at(start + 1h + 1ms * i, 0))
     for some_others in others.chunks(200) {
       expect ask(console, wire.bundle(1, some_others)).is_empty()
@@ -520,7 +549,7 @@ test "a full schedule has room for a replacement as if the old cues had gone" {
 }
 
 test "a replacement may have no old cues, or no new ones" {
-  with_console((console, stand, start) => {
+  with_console_and_stand((console, stand, start) => {
     expect ask(console, headed("replace", "A", [page_at(start + 2s, 1)]))
       == [done("replace", "A", 1, 0)]
     sleep_until(start + 1s)
@@ -531,7 +560,7 @@ test "a replacement may have no old cues, or no new ones" {
 }
 
 test "an old cue that's due as its replacement is read goes out first, and isn't counted" {
-  with_console((console, stand, start) => {
+  with_console_and_stand((console, stand, start) => {
     stale = [page_at(start + 1s, 1), page_at(start + 2s, 2)]
     expect ask(console, headed("passage", "A", stale)) == [done("passage", "A", 2, 0)]
     set_clock(start + 1s)
@@ -562,7 +591,7 @@ fn expect_next(stand: net.Socket, time: Moment, packets: [List<u8>]) {
 }
 
 test "anyone may delay the rest of a passage that has begun" {
-  with_console((console, stand, start) => {
+  with_console_and_stand((console, stand, start) => {
     add_to("A", console, [1, 2, 3].map(number => page_at(start + 1s * number, number)))
     expect_next(stand, start + 1s, [page_at(start + 1s, 1)])
     sleep_until(start + 1.5s)
@@ -579,7 +608,7 @@ test "anyone may delay the rest of a passage that has begun" {
 }
 
 test "delayed cues keep their order, and go after other cues with the same tag" {
-  with_console((console, stand, start) => {
+  with_console_and_stand((console, stand, start) => {
     for number in [1, 2] { add_to("A", console, [page_at(start + 2s, number)]) }
     send(console, page_at(start + 3s, 9))
     add_to("B", console, [page_at(start + 2.5s, 8)])
@@ -591,7 +620,7 @@ test "delayed cues keep their order, and go after other cues with the same tag" 
 }
 
 test "delays are each rounded up and add up, and don't move a cue that joins afterward" {
-  with_console((console, stand, start) => {
+  with_console_and_stand((console, stand, start) => {
     add_to("A", console, [page_at(start + 2s, 1)])
     for _ in 0..2 { expect ask(console, delay_by("A", 1)) == [delayed("A", 1)] }
     add_to("A", console, [page_at(start + 2s, 2)])
@@ -602,7 +631,7 @@ test "delays are each rounded up and add up, and don't move a cue that joins aft
 }
 
 test "a delay takes the cues with exactly its name, and they stay in their passage" {
-  with_console((console, stand, start) => {
+  with_console_and_stand((console, stand, start) => {
     add_to("A", console, [page_at(start + 2s, 1)])
     expect ask(console, delay_by("a", 1000)) == [delayed("a", 0)]
     expect logged_only("delayed 0 cues of passage a by 1000 ms")
@@ -614,7 +643,7 @@ test "a delay takes the cues with exactly its name, and they stay in their passa
 }
 
 test "a delay with bad arguments, or in a bundle, moves nothing" {
-  with_console((console, stand, start) => {
+  with_console_and_stand((console, stand, start) => {
     add_to("A", console, [page_at(start + 2s, 1)])
     for packet in [
       wire.message("/dispatcher/delay"),
@@ -641,7 +670,7 @@ test "a delay with bad arguments, or in a bundle, moves nothing" {
 }
 
 test "a delay needs no room" {
-  with_console((console, stand, start) => {
+  with_console_and_stand((console, stand, start) => {
     for others in List.filled_by(9998, i => page_at(start + 1h + 1ms * i, 0)).chunks(200) {
       expect ask(console, wire.bundle(1, others)).is_empty()
     }
@@ -654,7 +683,7 @@ test "a delay needs no room" {
 }
 
 test "a cue that's due as a delay is read goes out first, and one a unit later is moved" {
-  with_console((console, stand, start) => {
+  with_console_and_stand((console, stand, start) => {
     turn = wire.tag_at(start + 1s)
     add_to("A", console, [wire.bundle(turn, [page(1)]), wire.bundle(turn + 1, [page(2)])])
     set_clock(start + 1s)  // The delay is the server's first chance to notice this.
@@ -664,7 +693,7 @@ test "a cue that's due as a delay is read goes out first, and one a unit later i
 }
 
 test "no delay, and no run of them, moves a cue to more than 24 hours ahead" {
-  with_console((console, stand, start) => {
+  with_console_and_stand((console, stand, start) => {
     add_to("A", console, [page_at(start + 1h, 1), page_at(start + 22h, 2)])
     expect ask(console, delay_by("A", 1h.ms())) == [delayed("A", 2)]
     set_clock(start + 1h)
@@ -685,7 +714,7 @@ test "no delay, and no run of them, moves a cue to more than 24 hours ahead" {
 }
 
 test "a delay that would wrap a tag around in 2036 is refused, and no cue goes out early" {
-  with_console((console, stand, _) => {
+  with_console_and_stand((console, stand, _) => {
     last = Moment.from_seconds(2_085_978_495)  // the last second that has a tag
     set_clock(last - 5s)
     add_to("A", console, [page_at(last - 2s, 1), page_at(last, 2)])
@@ -708,7 +737,7 @@ fn source_of(socket: net.Socket) -> Text {
 
 test "a stand that echoes its cues doesn't repeat them for anyone" {
   skipped = each(0, 20)  // It sends back each bundle, or just the message that's in it.
-  with_console((console, stand, start) => {
+  with_console_and_stand((console, stand, start) => {
     echoing = connect_stand()
     pages = [wire.bundle(1, [page(2)]), page_at(start + 500ms, 3)]
     send(console, page(2))
@@ -729,7 +758,7 @@ test "a stand that echoes its cues doesn't repeat them for anyone" {
 }
 
 test "a display's own cues need a heading, and it may still send requests" {
-  with_console((_, stand, start) => {
+  with_console_and_stand((_, stand, start) => {
     expect ask(stand, page_at(start + 1s, 4)).is_empty()
     add_to("A", stand, [page_at(start + 1s, 5), page_at(start + 2s, 6)])
     expect ask(stand, delay_by("A", 500)) == [delayed("A", 2)]
@@ -740,7 +769,7 @@ test "a display's own cues need a heading, and it may still send requests" {
 }
 
 test "coming from a display is logged after a packet's own faults, and before being too far ahead" {
-  with_console((_, stand, start) => {
+  with_console_and_stand((_, stand, start) => {
     second = connect()
     expect ask(second, wire.message("/dispatcher/register", ["/bar"])) == [registered()]
     for i, (packet, reason) in [
@@ -763,30 +792,6 @@ test "coming from a display is logged after a packet's own faults, and before be
 
 // ## A registration in the server's own name
 
-const forger_port = 6666
-
-// What's sent from the forger's port seems to come from `source`.
-data ForgedUdp { source: net.Peer }
-
-fn ForgedUdp.disguise(self, sender: net.Peer) -> net.Peer {
-  if sender.endpoint()?.port == forger_port { @source } else { sender }
-}
-
-ForgedUdp is Udp {
-  fn receive(self, socket: net.Socket, edit into: List<u8>, max_bytes: Int) -> Udp.receive {
-    received = Udp.receive(socket, edit into, max_bytes)
-    if received is :ok(size, sender) { :ok(size, @disguise(sender)) } else { received }
-  }
-
-  fn receive_now(self, socket: net.Socket, edit into: List<u8>, max_bytes: Int) -> Udp.receive_now {
-    received = Udp.receive_now(socket, edit into, max_bytes)
-    if received is :ok(size, sender) { :ok(size, @disguise(sender)) } else { received }
-  }
-
-  forward listen, connect, connect_public, write, write_all, send, send_public
-  forward reply, reply_all, close
-}
-
 fn ip(host: Str) -> addr.Addr { addr.parse(host) else panic("not an address") }
 
 fn on_server_port(host: Str) -> net.Peer { net.fake_sender(ip(host).bytes(), 9000) }
@@ -798,20 +803,16 @@ fn interface(host: Str) -> sockets.InterfaceAddress {
 // The server listens on `host`, and `client` gets a stand. Each datagram takes 2 ms to arrive, so
 // the clock runs on even if a cue never stops.
 fn with_forger(host: net.Host, source: Str, client: concurrent fn(net.Socket)) {
-  Network.set_faults(fake_net.Faults {
-    ..fake_net.no_faults,
-    min_datagram_delay_ms: 2,
-    max_datagram_delay_ms: 2,
-  })
-
   Network.set_interfaces([["127.0.0.1", "192.168.1.2", "fd00::2"].map(each => interface(each))])
-  socket = net.listen_udp(host, 9000)
-  tasks.cancel_when(
-    () => client(connect_stand()),
-    () => {
-      with Udp = ForgedUdp { source: on_server_port(source) } { _ = serve(socket) }
-    },
-  )
+  with_server(host, :forged(on_server_port(source)), () => {
+    Network.set_faults(fake_net.Faults {
+      ..fake_net.no_faults,
+      min_datagram_delay_ms: 2,
+      max_datagram_delay_ms: 2,
+    })
+
+    client(connect_stand())
+  })
 }
 
 fn forge(datagram: [u8]) {
@@ -933,7 +934,7 @@ test "if the machine's addresses can't be listed, only a stand on another port m
 // ## Cues that are overdue
 
 test "a slow console's passage goes out at once, and one line says how late it was" {
-  with_console((console, stand, start) => {
+  with_console_and_stand((console, stand, start) => {
     pages = List.filled_by(10, i => page_at(start - 3590s + 10s * i, i + 1))
     send(console, headed("passage", "A", pages))
     expect_next(stand, start, pages)
@@ -944,7 +945,7 @@ test "a slow console's passage goes out at once, and one line says how late it w
 }
 
 test "only a cue that's over a second late is logged as overdue, and never an immediate one" {
-  with_console((console, stand, start) => {
+  with_console_and_stand((console, stand, start) => {
     (soon, late) = (page_at(start + 1s, 4), page_at(start - 1100ms, 6))
     prompt: List<List<u8>> = [wire.bundle(1, [page(2)]), page_at(start - 900ms, 3)]
     for packet in [page(1)] + prompt + [wire.bundle(wire.tag_at(start - 1h), [soon])] {
@@ -975,7 +976,7 @@ fn Timing.tag(self, now: Moment) -> u64 {
 }
 
 fn check_lateness(timings: [Timing], has_heading: Bool, is_refused: Bool) {
-  with_console((console, stand, start) => {
+  with_console_and_stand((console, stand, start) => {
     tags = timings.map(timing => timing.tag(start))
     var elements = tags.map(tag => wire.bundle(tag, [page(1)]))
     if has_heading { elements.insert(0, heading("replace", "A")) }
@@ -1012,7 +1013,7 @@ test "a cue exactly a second late isn't logged, and one that's a unit of the tag
 // ## Requests with arguments that they don't take
 
 test "unregistering with arguments is refused, and the stand keeps all of its addresses" {
-  with_console((console, stand, _) => {
+  with_console_and_stand((console, stand, _) => {
     second = connect()
     expect ask(second, wire.message("/dispatcher/register", ["/page", "/bar"])) == [registered()]
     for sender in [second.id(), console.id()] {
@@ -1068,7 +1069,7 @@ test "every request refuses a spare argument of any type, and neither changes no
     ("replace", "s", "A\0\0\0", "bad_name"),
   )
 
-  with_console((console, stand, start) => {
+  with_console_and_stand((console, stand, start) => {
     pages = [page_at(start + 59s, 1), page_at(start + 61s, 2)]
     add_to("A", console, pages)
     sleep_until(start + 30s)
@@ -1088,32 +1089,10 @@ test "every request refuses a spare argument of any type, and neither changes no
 
 // ## A network that takes time to send
 
-const send_time = 2ms
-
-data SlowUdp {}
-
-SlowUdp is Udp {
-  fn reply(self, socket: net.Socket, to: net.Peer, bytes: [u8]) -> Udp.reply {
-    _ = tasks.sleep(send_time)
-    Udp.reply(socket, to, bytes)
-  }
-
-  forward listen, connect, connect_public, write, write_all, send, send_public
-  forward receive, receive_now, reply_all, close
-}
-
-fn with_slow_server(client: concurrent fn()) {
-  Network.set_faults(fake_net.no_faults)
-  socket = net.listen_udp("127.0.0.1", 9000)
-  tasks.cancel_when(client, () => {
-    with Udp = SlowUdp {} { _ = serve(socket) }
-  })
-}
-
 test "a shutdown doesn't leave a cue with only some of its stands" {
   stands = List.filled_by(3, _ => connect())
   packet = page_at(Clock.now(), 1)
-  with_slow_server(() => {
+  with_server(link: :slow, () => {
     for stand in stands { register_stand(stand) }
     send_as_console(packet)
     _ = tasks.sleep(send_time + 1ms)
@@ -1127,7 +1106,7 @@ test "whenever a shutdown comes, each cue reaches every stand, or none and is co
   stands = List.filled_by(3, _ => connect())
   due = Clock.now() + 1s
   backlog = List.filled_by(backlog_size, i => page_at(due, i))
-  with_slow_server(() => {
+  with_server(link: :slow, () => {
     for stand in stands { register_stand(stand) }
     for packet in backlog { send_as_console(packet) }
     sleep_until(due + stop_after)
@@ -1145,7 +1124,7 @@ test "whenever a shutdown comes, each cue reaches every stand, or none and is co
 
 test "whenever a withdrawal comes, each cue reaches every stand, or none and is counted" {
   delay = 1ms * each(-1..30)
-  with_slow_server(() => {
+  with_server(link: :slow, () => {
     (stands, console) = (List.filled_by(3, _ => connect_stand()), connect())
     start = Clock.now() + 1s
     times = List.filled_by(8, i => start + 4ms * i)
@@ -1163,7 +1142,7 @@ test "whenever a withdrawal comes, each cue reaches every stand, or none and is 
 
 test "whenever a delay comes, each cue reaches every stand once, at its old time or its new one" {
   offset = 1ms * each(-1..30)
-  with_slow_server(() => {
+  with_server(link: :slow, () => {
     (stands, console) = (List.filled_by(3, _ => connect_stand()), connect())
     start = Clock.now() + 1s
     times = List.filled_by(8, i => start + 4ms * i)
@@ -1185,7 +1164,7 @@ test "whenever a delay comes, each cue reaches every stand once, at its old time
 }
 
 test "an overdue cue doesn't wait for the end of a passage that the server is behind on" {
-  with_slow_server(() => {
+  with_server(link: :slow, () => {
     stand = connect_stand()
     start = Clock.now() + 1s
     passage = List.filled_by(200, i => page_at(start + 1ms * i, i))
@@ -1200,7 +1179,7 @@ test "an overdue cue doesn't wait for the end of a passage that the server is be
 
 test "at any pace, the port is read once the cues that were due when a datagram came have gone" {
   (gap, delay) = (500us * each(1..=5), 1ms * each(1..20))
-  with_slow_server(() => {
+  with_server(link: :slow, () => {
     stand = connect_stand()
     start = Clock.now() + 1s
     times = List.filled_by(100, i => start + gap * i)
@@ -1232,7 +1211,7 @@ fn fall_behind(other: net.Socket) -> List<List<u8>> {
 }
 
 test "a server that's behind still reads the largest cue" {
-  with_slow_server(() => {
+  with_server(link: :slow, () => {
     (stand, other, console) = (connect_stand(), connect(), connect())
     passage = fall_behind(other)
     largest = wire.bundle(1, [wire.message("/page", ["x".repeat(65_471)])])
@@ -1246,7 +1225,7 @@ test "a server that's behind still reads the largest cue" {
 }
 
 test "the network's report of an undelivered datagram doesn't stop a server that's behind" {
-  with_slow_server(() => {
+  with_server(link: :slow, () => {
     other = connect()
     passage = fall_behind(other)
     Udp.receive_now.answer_next(:refused)
@@ -1268,7 +1247,7 @@ fn keep_busy(time: Moment) -> net.Socket {
 }
 
 test "a stand that registers again in time keeps its cues, though the server is busy" {
-  with_slow_server(() => {
+  with_server(link: :slow, () => {
     lease_end = Clock.now() + 60s
     stand = connect_stand()
     sleep_until(lease_end - 1s)
@@ -1286,7 +1265,7 @@ test "a stand that registers again in time keeps its cues, though the server is 
 test "however busy the server is as a lease ends, a stand gets each cue that it's registered for" {
   busy_from = 1ms * each(-400, -150, -20, 20)
   (renews, queued_ahead) = each((false, 0), (true, 0), (true, 20))
-  with_slow_server(() => {
+  with_server(link: :slow, () => {
     lease_end = Clock.now() + 60s
     stand = connect_stand()
     sleep_until(lease_end - 1s)
@@ -1308,40 +1287,21 @@ test "however busy the server is as a lease ends, a stand gets each cue that it'
 
 // ## A network that blocks
 
-data BlockedUdp {}
-
-BlockedUdp is Udp {
-  fn reply(self, socket: net.Socket, to: net.Peer, bytes: [u8]) -> Udp.reply {
-    if bytes.contains("/off") { _ = tasks.sleep(1h) }
-    Udp.reply(socket, to, bytes)
-  }
-
-  forward listen, connect, connect_public, write, write_all, send, send_public
-  forward receive, receive_now, reply_all, close
-}
-
 test "each blocked send holds up the other stands for at most 10 s, and is logged" {
-  Network.set_faults(fake_net.no_faults)
-  socket = net.listen_udp("127.0.0.1", 9000)
   blocked = each(1, 2)
-  tasks.cancel_when(
-    () => {
-      for _ in 0..blocked {
-        send(connect(), wire.message("/dispatcher/register", ["/off"]))
-      }
+  with_server(link: :blocked("/off"), () => {
+    for _ in 0..blocked {
+      send(connect(), wire.message("/dispatcher/register", ["/off"]))
+    }
 
-      stand = connect_stand()
-      start = Clock.now()
-      send_as_console(wire.bundle(1, [wire.message("/off"), page(1)]))
-      var datagram = List<u8>()
-      expect Udp.receive(stand, edit datagram, receive_limit) is :ok(_, _)
-      expect datagram == wire.bundle(1, [page(1)]) and Clock.now() <= start + 10s * blocked
-      expect Log.lines.count(line => line.starts_with("couldn't send to")) == blocked
-    },
-    () => {
-      with Udp = BlockedUdp {} { _ = serve(socket) }
-    },
-  )
+    stand = connect_stand()
+    start = Clock.now()
+    send_as_console(wire.bundle(1, [wire.message("/off"), page(1)]))
+    var datagram = List<u8>()
+    expect Udp.receive(stand, edit datagram, receive_limit) is :ok(_, _)
+    expect datagram == wire.bundle(1, [page(1)]) and Clock.now() <= start + 10s * blocked
+    expect Log.lines.count(line => line.starts_with("couldn't send to")) == blocked
+  })
 }
 
 // ## The server against a plain model of the rules

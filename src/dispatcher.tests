@@ -63,37 +63,61 @@ fn send(socket: net.Socket, datagram: [u8]) { expect Udp.write(socket, datagram)
 // Sends from a socket that isn't any display's.
 fn send_as_console(datagram: [u8]) { send(connect(), datagram) }
 
+// Returns the next datagram, or none if the time runs out.
+fn receive_within(socket: net.Socket, limit: Duration) -> List<u8>? {
+  var datagram = List<u8>()
+  received = tasks.limit_waits(limit, () => Udp.receive(socket, edit datagram, 65_535))
+  if received is :timed_out { return none }
+  expect received is :ok(_, _)
+  datagram
+}
+
 // Returns the datagrams that arrive until there's a moment of silence.
 fn receive_all(socket: net.Socket) -> List<List<u8>> {
   var datagrams = List<List<u8>>()
-  loop {
-    var datagram = List<u8>()
-    received = tasks.limit_waits(10ms, () => Udp.receive(socket, edit datagram, receive_limit))
-    if received is not :ok(_, _) { return datagrams }
-    datagrams.push(datagram)
+  while receive_within(socket, 10ms) is some(datagram) { datagrams.push(datagram) }
+  datagrams
+}
+
+// Expects nothing until `time`, and then `packets` at once.
+fn expect_at(stand: net.Socket, time: Moment, packets: [List<u8>]) {
+  for packet in packets {
+    expect receive_within(stand, 10s) == packet and Clock.now() == time
   }
+}
+
+// Sets the clock to just before `time`, and expects `packet` then and nothing else.
+fn set_clock_and_expect(stand: net.Socket, time: Moment, packet: List<u8>) {
+  set_clock(time - 1s)
+  expect_at(stand, time, [packet])
+  expect receive_all(stand).is_empty()
+}
+
+// Expects `packet` next, whenever it comes, and then a second of silence.
+fn expect_without_repeat(stand: net.Socket, packet: List<u8>) {
+  expect receive_within(stand, 70s) == packet
+  expect receive_within(stand, 1s) is none
 }
 
 fn sleep_until(time: Moment) { _ = tasks.sleep(time - Clock.now()) }
 
-fn register() -> List<u8> { wire.message("/dispatcher/register", ["/page"]) }
+fn register(addresses: [Str] = ["/page"]) -> List<u8> {
+  wire.message("/dispatcher/register", addresses)
+}
 
 fn registered() -> List<u8> { wire.message("/dispatcher/done", ["register"]) }
 
-fn register_stand(stand: net.Socket) {
-  send(stand, register())
-  expect receive_all(stand) == [registered()]
+fn register_stand(stand: net.Socket, addresses: [Str] = ["/page"]) {
+  expect ask(stand, register(addresses)) == [registered()]
 }
 
-fn connect_stand() -> net.Socket {
+fn connect_stand(addresses: [Str] = ["/page"]) -> net.Socket {
   stand = connect()
-  register_stand(stand)
+  register_stand(stand, addresses)
   stand
 }
 
-fn page_at(time: Moment, number: Int) -> List<u8> {
-  wire.bundle(wire.tag_at(time), [wire.message("/page", ["{number}"])])
-}
+fn page_at(time: Moment, number: Int) -> List<u8> { wire.bundle(wire.tag_at(time), [page(number)]) }
 
 test "traffic that never pauses doesn't hold up a waiting cue" {
   with_server(() => {
@@ -116,9 +140,7 @@ test "cues that are a millisecond apart each go out in their own millisecond" {
     start = Clock.now() + 1s
     for i in 0..20 { send_as_console(page_at(start + 1ms * i, i)) }
     for i in 0..20 {
-      var datagram = List<u8>()
-      expect Udp.receive(stand, edit datagram, receive_limit) is :ok(_, _)
-      expect datagram == page_at(start + 1ms * i, i) and Clock.now() == start + 1ms * i
+      expect_at(stand, start + 1ms * i, [page_at(start + 1ms * i, i)])
     }
   })
 }
@@ -128,11 +150,7 @@ test "cues that are due together aren't spaced out" {
     stand = connect_stand()
     due = Clock.now() + 1s
     for i in 0..200 { send_as_console(page_at(due, i)) }
-    for i in 0..200 {
-      var datagram = List<u8>()
-      expect Udp.receive(stand, edit datagram, receive_limit) is :ok(_, _)
-      expect datagram == page_at(due, i) and Clock.now() == due
-    }
+    for i in 0..200 { expect_at(stand, due, [page_at(due, i)]) }
   })
 }
 
@@ -197,15 +215,6 @@ fn with_console_and_stand(client: concurrent fn(net.Socket, net.Socket, Moment))
 // This takes no time, so no lease runs out.
 fn set_clock(time: Moment) { Clock.ms += (time - Clock.now()).ms() }
 
-// Sets the clock to just before `time`, and expects `packet` then, once and no sooner.
-fn expect_at(stand: net.Socket, time: Moment, packet: [u8]) {
-  set_clock(time - 1s)
-  var datagram = List<u8>()
-  expect tasks.limit_waits(2s, () => Udp.receive(stand, edit datagram, receive_limit)) is :ok(_, _)
-  expect datagram == packet and Clock.now() == time
-  expect receive_all(stand).is_empty()
-}
-
 fn page(number: Int) -> List<u8> { wire.message("/page", ["{number}"]) }
 
 fn logged_only(words: Str) -> Bool { Log.lines.size == 1 and Log.lines[0].contains(words) }
@@ -229,7 +238,7 @@ test "a cue exactly 24 hours ahead is accepted, and one that's a unit of the tag
     send(console, wire.bundle(wire.tag_at(start + 24h) + 1, [page(3)]))
     expect receive_all(stand).is_empty()
     expect logged_only("(2027-03-02T09:00:00.000001Z) is more than 24 hours ahead")
-    expect_at(stand, start + 24h, page_at(start + 24h, 2))
+    set_clock_and_expect(stand, start + 24h, page_at(start + 24h, 2))
   })
 }
 
@@ -250,7 +259,7 @@ test "a bundle with no message anywhere in it is never too far ahead" {
     far = wire.bundle(wire.tag_at(start + 25h), inside)
     send(console, wire.bundle(1, [page(1), page_at(start + 1s, 2), far]))
     expect receive_all(stand) == [wire.bundle(1, [page(1)])]
-    expect_at(stand, start + 1s, page_at(start + 1s, 2))
+    set_clock_and_expect(stand, start + 1s, page_at(start + 1s, 2))
     expect Log.lines.is_empty()
   })
 }
@@ -285,7 +294,7 @@ test "a waiting cue is kept when the clock is set back, though a new one for its
     send(console, page_at(start + 23h, 3))
     _ = tasks.sleep(1s)
     expect logged_only("more than 24 hours ahead")
-    expect_at(stand, start + 23h, page_at(start + 23h, 2))
+    set_clock_and_expect(stand, start + 23h, page_at(start + 23h, 2))
   })
 }
 
@@ -393,15 +402,13 @@ fn withdrew(count: Int) -> List<u8> { wire.message("/dispatcher/done", ["withdra
 test "anyone may withdraw the rest of a passage that has begun" {
   with_console_and_stand((console, stand, start) => {
     pages = [1, 2, 3].map(number => page_at(start + 1s * number, number))
-    expect ask(console, headed("passage", "A", pages)) == [done("passage", "A", 3, 0)]
+    add_to("A", console, pages)
     sleep_until(start + 1.5s)
     other = connect()
     for count in [2, 0] { expect ask(other, withdraw(["A"])) == [withdrew(count)] }
     expect receive_the_rest(stand) == pages[..1] and receive_all(console).is_empty()
-
-    port = LocalPort.of_socket(other) else panic("no port")
     expect Log.lines == [2, 0].map(
-      count => "the console at \"127.0.0.1:{port}\" withdrew {count} cues from passage A"
+      count => "the console at {source_of(other)} withdrew {count} cues from passage A"
     )
   })
 }
@@ -436,8 +443,7 @@ test "a withdrawal takes the cues with exactly its name, or all of them if it ha
 test "a bad name or a misplaced request changes nothing" {
   with_console_and_stand((console, stand, start) => {
     name = "n".repeat(64)
-    expect ask(console, headed("passage", name, [page_at(start + 5s, 1)]))
-      == [done("passage", name, 1, 0)]
+    add_to(name, console, [page_at(start + 5s, 1)])
 
     for packet in [
       withdraw([""]),
@@ -459,7 +465,7 @@ test "a bad name or a misplaced request changes nothing" {
     }
 
     expect times_logged("refused") == 9 and times_logged("withdrew") == 0
-    expect_at(stand, start + 5s, page_at(start + 5s, 1))
+    set_clock_and_expect(stand, start + 5s, page_at(start + 5s, 1))
     expect receive_the_rest(stand).is_empty()
   })
 }
@@ -468,7 +474,7 @@ test "a cue that's due as a withdrawal is read reaches every stand, and one a un
   with_console_and_stand((console, stand, start) => {
     second = connect_stand()
     pages = [page_at(start + 1s, 1), wire.bundle(wire.tag_at(start + 1s) + 1, [page(2)])]
-    expect ask(console, headed("passage", "A", pages)) == [done("passage", "A", 2, 0)]
+    add_to("A", console, pages)
     set_clock(start + 1s)  // The withdrawal is the server's first chance to notice this.
     expect ask(console, withdraw(["A"])) == [withdrew(1)]
     expect receive_the_rest(stand) == pages[..1] and receive_all(second) == pages[..1]
@@ -486,10 +492,9 @@ test "a name can't start a line of its own in the log" {
 
 test "a replacement's cues take the place of the old ones, as new arrivals" {
   with_console_and_stand((console, stand, start) => {
-    expect ask(stand, wire.message("/dispatcher/register", ["/page", "/all/restart"]))
-      == [registered()]
+    register_stand(stand, ["/page", "/all/restart"])
     stale = [page_at(start + 2s, 1), page_at(start + 3s, 2)]
-    expect ask(console, headed("passage", "A", stale)) == [done("passage", "A", 2, 0)]
+    add_to("A", console, stale)
     send(console, page_at(start + 3s, 9))
     sleep_until(start + 1s)
     restart = wire.message("/all/restart", ["B"])
@@ -506,8 +511,7 @@ test "a replacement's cues take the place of the old ones, as new arrivals" {
 
 test "a replacement that's refused leaves the old cues waiting" {
   with_console_and_stand((console, stand, start) => {
-    expect ask(console, headed("passage", "A", [page_at(start + 5s, 1)]))
-      == [done("passage", "A", 1, 0)]
+    add_to("A", console, [page_at(start + 5s, 1)])
     backward = wire.bundle(wire.tag_at(start + 3s), [wire.bundle(wire.tag_at(start + 2s), [])])
     for (bad, reason) in [
       (backward, "runs_backward"),
@@ -519,19 +523,15 @@ test "a replacement that's refused leaves the old cues waiting" {
 
     expect ask(console, headed("replace", "A", [page(7), wire.message("page")])).is_empty()
     expect times_logged("refused") == 4 and times_logged("withdrew") == 0
-    expect_at(stand, start + 5s, page_at(start + 5s, 1))
+    set_clock_and_expect(stand, start + 5s, page_at(start + 5s, 1))
     expect receive_the_rest(stand).is_empty()
   })
 }
 
 test "a full schedule has room for a replacement as if the old cues had gone" {
   with_console_and_stand((console, stand, start) => {
-    others = List.filled_by(9998, i => page_at(start + 1h + 1ms * i, 0))
-    for some_others in others.chunks(200) {
-      expect ask(console, wire.bundle(1, some_others)).is_empty()
-    }
-
-    expect ask(console, headed("passage", "A", others[..2])) == [done("passage", "A", 2, 0)]
+    others = fill_all_but_two_places(console, start + 1h)
+    add_to("A", console, others[..2])
 
     pages = [60, 61, 62].map(second => page_at(start + 1s * second, second))
     expect ask(console, headed("replace", "A", pages)) == [refused(["schedule_full", "A"])]
@@ -562,7 +562,7 @@ test "a replacement may have no old cues, or no new ones" {
 test "an old cue that's due as its replacement is read goes out first, and isn't counted" {
   with_console_and_stand((console, stand, start) => {
     stale = [page_at(start + 1s, 1), page_at(start + 2s, 2)]
-    expect ask(console, headed("passage", "A", stale)) == [done("passage", "A", 2, 0)]
+    add_to("A", console, stale)
     set_clock(start + 1s)
     expect ask(console, headed("replace", "A", [page(7)])) == [done("replace", "A", 1, 1)]
     expect receive_the_rest(stand) == [stale[0], wire.bundle(1, [page(7)])]
@@ -577,33 +577,29 @@ fn delayed(name: Str, count: Int) -> List<u8> {
   wire.message("/dispatcher/done", ["delay", name], [count])
 }
 
-fn add_to(name: Str, console: net.Socket, pages: [List<u8>]) {
-  expect ask(console, headed("passage", name, pages)) == [done("passage", name, pages.size, 0)]
+// Fills the schedule with cues of no passage, which are due from `time` on, and returns them.
+fn fill_all_but_two_places(console: net.Socket, time: Moment) -> List<List<u8>> {
+  pages = List.filled_by(9998, i => page_at(time + 1ms * i, 0))
+  for chunk in pages.chunks(200) { expect ask(console, wire.bundle(1, chunk)).is_empty() }
+  pages
 }
 
-// Expects nothing until `time`, and then `packets` at once. The clock is left to run.
-fn expect_next(stand: net.Socket, time: Moment, packets: [List<u8>]) {
-  for packet in packets {
-    var datagram = List<u8>()
-    received = tasks.limit_waits(10s, () => Udp.receive(stand, edit datagram, receive_limit))
-    expect received is :ok(_, _) and datagram == packet and Clock.now() == time
-  }
+// Adds cues to a passage, and expects each of them to be counted.
+fn add_to(name: Str, console: net.Socket, pages: [List<u8>]) {
+  expect ask(console, headed("passage", name, pages)) == [done("passage", name, pages.size, 0)]
 }
 
 test "anyone may delay the rest of a passage that has begun" {
   with_console_and_stand((console, stand, start) => {
     add_to("A", console, [1, 2, 3].map(number => page_at(start + 1s * number, number)))
-    expect_next(stand, start + 1s, [page_at(start + 1s, 1)])
+    expect_at(stand, start + 1s, [page_at(start + 1s, 1)])
     sleep_until(start + 1.5s)
     other = connect()
     expect ask(other, delay_by("A", 2500)) == [delayed("A", 2)]
-    expect_next(stand, start + 4.5s, [page_at(start + 4.5s, 2)])
-    expect_next(stand, start + 5.5s, [page_at(start + 5.5s, 3)])
+    expect_at(stand, start + 4.5s, [page_at(start + 4.5s, 2)])
+    expect_at(stand, start + 5.5s, [page_at(start + 5.5s, 3)])
     expect receive_the_rest(stand).is_empty() and receive_all(console).is_empty()
-
-    port = LocalPort.of_socket(other) else panic("no port")
-    expect Log.lines
-      == ["the console at \"127.0.0.1:{port}\" delayed 2 cues of passage A by 2500 ms"]
+    expect Log.lines == ["the console at {source_of(other)} delayed 2 cues of passage A by 2500 ms"]
   })
 }
 
@@ -613,8 +609,8 @@ test "delayed cues keep their order, and go after other cues with the same tag" 
     send(console, page_at(start + 3s, 9))
     add_to("B", console, [page_at(start + 2.5s, 8)])
     expect ask(console, delay_by("A", 1000)) == [delayed("A", 2)]
-    expect_next(stand, start + 2.5s, [page_at(start + 2.5s, 8)])
-    expect_next(stand, start + 3s, [9, 1, 2].map(number => page_at(start + 3s, number)))
+    expect_at(stand, start + 2.5s, [page_at(start + 2.5s, 8)])
+    expect_at(stand, start + 3s, [9, 1, 2].map(number => page_at(start + 3s, number)))
     expect receive_the_rest(stand).is_empty()
   })
 }
@@ -664,21 +660,18 @@ test "a delay with bad arguments, or in a bundle, moves nothing" {
     expect ask(console, headed("passage", "A", [delay_by("A", 500)]))
       == [refused(["request_in_bundle", "A"])]
     expect times_logged("refused") == 12 and times_logged("delayed") == 0
-    expect_next(stand, start + 2s, [page_at(start + 2s, 1)])
+    expect_at(stand, start + 2s, [page_at(start + 2s, 1)])
     expect receive_the_rest(stand).is_empty()
   })
 }
 
 test "a delay needs no room" {
   with_console_and_stand((console, stand, start) => {
-    for others in List.filled_by(9998, i => page_at(start + 1h + 1ms * i, 0)).chunks(200) {
-      expect ask(console, wire.bundle(1, others)).is_empty()
-    }
-
+    _ = fill_all_but_two_places(console, start + 1h)
     add_to("A", console, [page_at(start + 5s, 1), page_at(start + 6s, 2)])
     expect ask(console, delay_by("A", 1000)) == [delayed("A", 2)]
-    expect_next(stand, start + 6s, [page_at(start + 6s, 1)])
-    expect_next(stand, start + 7s, [page_at(start + 7s, 2)])
+    expect_at(stand, start + 6s, [page_at(start + 6s, 1)])
+    expect_at(stand, start + 7s, [page_at(start + 7s, 2)])
   })
 }
 
@@ -708,8 +701,8 @@ test "no delay, and no run of them, moves a cue to more than 24 hours ahead" {
     set_clock(start + 1h)
     expect ask(console, delay_by("A", 1)) == [refused(["too_far_ahead"])]
     expect times_logged("its latest cue (2027-03-02T10:00:00.001001Z) is more than 24 hours") == 1
-    expect_at(stand, start + 4h, page_at(start + 4h, 1))
-    expect_at(stand, start + 25h, page_at(start + 25h, 2))
+    set_clock_and_expect(stand, start + 4h, page_at(start + 4h, 1))
+    set_clock_and_expect(stand, start + 25h, page_at(start + 25h, 2))
   })
 }
 
@@ -720,8 +713,8 @@ test "a delay that would wrap a tag around in 2036 is refused, and no cue goes o
     add_to("A", console, [page_at(last - 2s, 1), page_at(last, 2)])
     expect ask(console, delay_by("A", 1000)) == [refused(["past_last_tag"])]
     expect logged_only("past the last time tag")
-    expect_next(stand, last - 2s, [page_at(last - 2s, 1)])
-    expect_next(stand, last, [page_at(last, 2)])
+    expect_at(stand, last - 2s, [page_at(last - 2s, 1)])
+    expect_at(stand, last, [page_at(last, 2)])
   })
 }
 
@@ -731,6 +724,7 @@ fn unregister() -> List<u8> { wire.message("/dispatcher/unregister") }
 
 fn unregistered() -> List<u8> { wire.message("/dispatcher/done", ["unregister"]) }
 
+// The socket's host and port, as the log shows them.
 fn source_of(socket: net.Socket) -> Text {
   "\"127.0.0.1:{LocalPort.of_socket(socket) else panic("no port")}\""
 }
@@ -762,16 +756,15 @@ test "a display's own cues need a heading, and it may still send requests" {
     expect ask(stand, page_at(start + 1s, 4)).is_empty()
     add_to("A", stand, [page_at(start + 1s, 5), page_at(start + 2s, 6)])
     expect ask(stand, delay_by("A", 500)) == [delayed("A", 2)]
-    expect_next(stand, start + 1.5s, [page_at(start + 1.5s, 5)])
-    expect_next(stand, start + 2.5s, [page_at(start + 2.5s, 6)])
+    expect_at(stand, start + 1.5s, [page_at(start + 1.5s, 5)])
+    expect_at(stand, start + 2.5s, [page_at(start + 2.5s, 6)])
     expect receive_the_rest(stand).is_empty() and times_logged("registered display") == 1
   })
 }
 
 test "coming from a display is logged after a packet's own faults, and before being too far ahead" {
   with_console_and_stand((_, stand, start) => {
-    second = connect()
-    expect ask(second, wire.message("/dispatcher/register", ["/bar"])) == [registered()]
+    second = connect_stand(["/bar"])
     for i, (packet, reason) in [
       (wire.bundle(wire.tag_at(start + 2s), [page_at(start + 1s, 1)]), "is timed earlier than"),
       (page_at(start + 25h, 2), "registered display"),
@@ -819,24 +812,17 @@ fn forge(datagram: [u8]) {
   expect Udp.send(net.listen_udp("127.0.0.1", forger_port), "127.0.0.1", 9000, datagram) is :sent
 }
 
-fn expect_once(stand: net.Socket, packet: [u8]) {
-  var datagram = List<u8>()
-  expect tasks.limit_waits(70s, () => Udp.receive(stand, edit datagram, receive_limit)) is :ok(_, _)
-  expect datagram == packet
-  expect tasks.limit_waits(1s, () => Udp.receive(stand, edit datagram, receive_limit)) is :timed_out
-}
-
 test "a registration from the server's own address doesn't repeat a cue, or last" {
   with_forger("127.0.0.1", "127.0.0.1", stand => {
     start = Clock.now()
     forge(register())
     send_as_console(page(2))
-    expect_once(stand, wire.bundle(1, [page(2)]))
+    expect_without_repeat(stand, wire.bundle(1, [page(2)]))
     sleep_until(start + 30s)
     register_stand(stand)
     sleep_until(start + 61s)
     send_as_console(page(3))
-    expect_once(stand, wire.bundle(1, [page(3)]))
+    expect_without_repeat(stand, wire.bundle(1, [page(3)]))
     expect Udp.reply(to: on_server_port("127.0.0.1"), bytes: wire.bundle(1, [page(3)])) never called
   })
 }
@@ -848,7 +834,7 @@ test "a cue isn't repeated if the server's own registration ends while it's on i
     sleep_until(lease_end - 1s)
     register_stand(stand)
     send_as_console(page_at(lease_end - 1ms, 2))
-    expect_once(stand, page_at(lease_end - 1ms, 2))
+    expect_without_repeat(stand, page_at(lease_end - 1ms, 2))
   })
 }
 
@@ -856,7 +842,7 @@ test "a cue isn't repeated by a server that listens on every address, and is reg
   with_forger("0.0.0.0", "127.0.0.2", stand => {
     forge(register())
     send_as_console(page(2))
-    expect_once(stand, wire.bundle(1, [page(2)]))
+    expect_without_repeat(stand, wire.bundle(1, [page(2)]))
   })
 }
 
@@ -937,7 +923,7 @@ test "a slow console's passage goes out at once, and one line says how late it w
   with_console_and_stand((console, stand, start) => {
     pages = List.filled_by(10, i => page_at(start - 3590s + 10s * i, i + 1))
     send(console, headed("passage", "A", pages))
-    expect_next(stand, start, pages)
+    expect_at(stand, start, pages)
     expect receive_all(console) == [done("passage", "A", 10, 0)]
     expect logged_only("overdue") and logged_only(source_of(console))
     expect logged_only("(2027-03-01T08:00:10.000Z)") and logged_only("(2027-03-01T09:00:00.000Z)")
@@ -952,10 +938,10 @@ test "only a cue that's over a second late is logged as overdue, and never an im
       send(console, packet)
     }
 
-    expect_next(stand, start, [wire.bundle(1, [page(1)])] + prompt)
+    expect_at(stand, start, [wire.bundle(1, [page(1)])] + prompt)
     send(console, wire.bundle(1, [page(5), late]))
-    expect_next(stand, start, [wire.bundle(1, [page(5)]), late])
-    expect_next(stand, start + 1s, [soon])
+    expect_at(stand, start, [wire.bundle(1, [page(5)]), late])
+    expect_at(stand, start + 1s, [soon])
     expect logged_only("overdue") and logged_only("(2027-03-01T08:59:58.900Z)")
   })
 }
@@ -984,7 +970,7 @@ fn check_lateness(timings: [Timing], has_heading: Bool, is_refused: Bool) {
     send(console, wire.bundle(0, elements))
 
     due = Set.of(tags.filter(tag => tag <= wire.tag_at(start) and not is_refused)).keys().sorted()
-    expect_next(stand, start, due.map(tag => {
+    expect_at(stand, start, due.map(tag => {
       wire.bundle(tag, List.filled(tags.count(other => other == tag), page(1)))
     }))
 
@@ -1014,8 +1000,7 @@ test "a cue exactly a second late isn't logged, and one that's a unit of the tag
 
 test "unregistering with arguments is refused, and the stand keeps all of its addresses" {
   with_console_and_stand((console, stand, _) => {
-    second = connect()
-    expect ask(second, wire.message("/dispatcher/register", ["/page", "/bar"])) == [registered()]
+    second = connect_stand(["/page", "/bar"])
     for sender in [second.id(), console.id()] {
       for request in [
         wire.message("/dispatcher/unregister", ["/bar"]),
@@ -1129,7 +1114,7 @@ test "whenever a withdrawal comes, each cue reaches every stand, or none and is 
     start = Clock.now() + 1s
     times = List.filled_by(8, i => start + 4ms * i)
     pages = List.filled_by(8, i => page_at(times[i], i))
-    expect ask(console, headed("passage", "A", pages)) == [done("passage", "A", 8, 0)]
+    add_to("A", console, pages)
     sleep_until(start + delay)
     send(console, withdraw(["A"]))
 
@@ -1198,8 +1183,7 @@ test "at any pace, the port is read once the cues that were due when a datagram 
 // Gives another stand a passage whose cues fall due twice as fast as they can be sent, and returns
 // once the server is behind on it. It has no time to wait for the next 100 ms and more.
 fn fall_behind(other: net.Socket) -> List<List<u8>> {
-  send(other, wire.message("/dispatcher/register", ["/beat"]))
-  expect receive_all(other) == [registered()]
+  register_stand(other, ["/beat"])
   start = Clock.now() + 1s
   passage = List.filled_by(200, i => {
     wire.bundle(wire.tag_at(start + send_time / 2 * i), [wire.message("/beat", ["{i}"])])
@@ -1238,7 +1222,7 @@ test "the network's report of an undelivered datagram doesn't stop a server that
 // Has the server spend 200 ms on cues for another stand, from `time` on.
 fn keep_busy(time: Moment) -> net.Socket {
   other = connect()
-  send(other, wire.message("/dispatcher/register", ["/beat"]))
+  send(other, register(["/beat"]))
   for _ in 0..100 {
     send_as_console(wire.bundle(wire.tag_at(time), [wire.message("/beat")]))
   }
@@ -1290,16 +1274,13 @@ test "however busy the server is as a lease ends, a stand gets each cue that it'
 test "each blocked send holds up the other stands for at most 10 s, and is logged" {
   blocked = each(1, 2)
   with_server(link: :blocked("/off"), () => {
-    for _ in 0..blocked {
-      send(connect(), wire.message("/dispatcher/register", ["/off"]))
-    }
+    for _ in 0..blocked { send(connect(), register(["/off"])) }
 
     stand = connect_stand()
     start = Clock.now()
     send_as_console(wire.bundle(1, [wire.message("/off"), page(1)]))
-    var datagram = List<u8>()
-    expect Udp.receive(stand, edit datagram, receive_limit) is :ok(_, _)
-    expect datagram == wire.bundle(1, [page(1)]) and Clock.now() <= start + 10s * blocked
+    expect receive_within(stand, 1m) == wire.bundle(1, [page(1)])
+      and Clock.now() <= start + 10s * blocked
     expect Log.lines.count(line => line.starts_with("couldn't send to")) == blocked
   })
 }
@@ -1422,9 +1403,9 @@ fn Model.act(edit self, step: Step, console: net.Socket, stands: [net.Socket]) {
     :register(stand, listed) => {
       topics = Topic.all.filter(topic => listed.has(topic))
       addresses = topics.map(topic => "/{topic.name}")
-      send(stands[stand], wire.message("/dispatcher/register", addresses.map(each => each[..])))
+      send(stands[stand], register(addresses.map(each => each[..])))
       if topics.is_empty() {
-        @owed[stand].push(wire.message("/dispatcher/refused", ["bad_addresses"]))
+        @owed[stand].push(refused(["bad_addresses"]))
       } else {
         @owed[stand].push(registered())
         @topics[stand] = topics
@@ -1432,8 +1413,8 @@ fn Model.act(edit self, step: Step, console: net.Socket, stands: [net.Socket]) {
       }
     }
     :unregister(stand) => {
-      send(stands[stand], wire.message("/dispatcher/unregister"))
-      @owed[stand].push(wire.message("/dispatcher/done", ["unregister"]))
+      send(stands[stand], unregister())
+      @owed[stand].push(unregistered())
       @topics[stand] = []
     }
     :cue(ticks, elements) => {

@@ -1,123 +1,23 @@
-// A scene in main.tests pauses after each datagram. These tests call `serve` on the simulated
-// network instead, so that they can send with no pause.
+// The loop, on a simulated network.
 import addr
 import clock { FakeClock }
 import fake_net
 import sockets
 import system { FakeLog }
 import ./osc/time_tag
+import ./tests/harness {
+  add_to, ask, connect, connect_stand, expect_at, expect_without_repeat, fill_all_but_two_places,
+  forger_port, logged_only, receive_all, receive_the_rest, receive_within, register_stand, send,
+  send_as_console, send_time, set_clock, set_clock_and_expect, sleep_until, source_of, times_logged,
+  with_console_and_stand, with_server,
+}
+import ./tests/protocol {
+  delay_by, delayed, done, headed, heading, page, page_at, refused, register, registered,
+  unregister, unregistered, withdraw, withdrew,
+}
 import ./wire
 
 with fake_net, Clock = FakeClock.new(), Log = FakeLog.new()
-
-const send_time = 2ms
-const forger_port = 6666
-
-// How the server's own socket behaves. The clients' sockets are always plain.
-type Link =
-  | plain
-  | slow                      // Each send takes `send_time`.
-  | blocked(address: Text)    // A send that holds this address takes an hour.
-  | forged(source: net.Peer)  // What's sent from `forger_port` seems to come from this source.
-
-fn Link.disguise(self, sender: net.Peer) -> net.Peer {
-  if self is :forged(source) and sender.endpoint()?.port == forger_port { source } else { sender }
-}
-
-Link is Udp {
-  fn reply(self, socket: net.Socket, to: net.Peer, bytes: [u8]) -> Udp.reply {
-    if self is :slow { _ = tasks.sleep(send_time) }
-    if self is :blocked(address) and bytes.contains(address) { _ = tasks.sleep(1h) }
-    Udp.reply(socket, to, bytes)
-  }
-
-  fn receive(self, socket: net.Socket, edit into: List<u8>, max_bytes: Int) -> Udp.receive {
-    received = Udp.receive(socket, edit into, max_bytes)
-    if received is :ok(size, sender) { :ok(size, @disguise(sender)) } else { received }
-  }
-
-  fn receive_now(self, socket: net.Socket, edit into: List<u8>, max_bytes: Int) -> Udp.receive_now {
-    received = Udp.receive_now(socket, edit into, max_bytes)
-    if received is :ok(size, sender) { :ok(size, @disguise(sender)) } else { received }
-  }
-
-  forward listen, connect, connect_public, write, write_all, send, send_public, reply_all, close
-}
-
-// Runs the loop on port 9000 until `client` returns, and then shuts it down.
-fn with_server(host: net.Host = "127.0.0.1", link: Link = :plain, client: concurrent fn()) {
-  Network.set_faults(fake_net.no_faults)
-  socket = net.listen_udp(host, 9000)
-  tasks.cancel_when(client, () => {
-    with Udp = link { _ = serve(socket) }
-  })
-}
-
-fn connect() -> net.Socket {
-  :ok(socket) = Udp.connect("127.0.0.1", 9000) else panic("couldn't connect")
-  socket
-}
-
-fn send(socket: net.Socket, datagram: [u8]) { expect Udp.write(socket, datagram) is :sent }
-
-// Sends from a socket that isn't any display's.
-fn send_as_console(datagram: [u8]) { send(connect(), datagram) }
-
-// Returns the next datagram, or none if the time runs out.
-fn receive_within(socket: net.Socket, limit: Duration) -> List<u8>? {
-  var datagram = List<u8>()
-  received = tasks.limit_waits(limit, () => Udp.receive(socket, edit datagram, 65_535))
-  if received is :timed_out { return none }
-  expect received is :ok(_, _)
-  datagram
-}
-
-// Returns the datagrams that arrive until there's a moment of silence.
-fn receive_all(socket: net.Socket) -> List<List<u8>> {
-  var datagrams = List<List<u8>>()
-  while receive_within(socket, 10ms) is some(datagram) { datagrams.push(datagram) }
-  datagrams
-}
-
-// Expects nothing until `time`, and then `packets` at once.
-fn expect_at(stand: net.Socket, time: Moment, packets: [List<u8>]) {
-  for packet in packets {
-    expect receive_within(stand, 10s) == packet and Clock.now() == time
-  }
-}
-
-// Sets the clock to just before `time`, and expects `packet` then and nothing else.
-fn set_clock_and_expect(stand: net.Socket, time: Moment, packet: List<u8>) {
-  set_clock(time - 1s)
-  expect_at(stand, time, [packet])
-  expect receive_all(stand).is_empty()
-}
-
-// Expects `packet` next, whenever it comes, and then a second of silence.
-fn expect_without_repeat(stand: net.Socket, packet: List<u8>) {
-  expect receive_within(stand, 70s) == packet
-  expect receive_within(stand, 1s) is none
-}
-
-fn sleep_until(time: Moment) { _ = tasks.sleep(time - Clock.now()) }
-
-fn register(addresses: [Str] = ["/page"]) -> List<u8> {
-  wire.message("/dispatcher/register", addresses)
-}
-
-fn registered() -> List<u8> { wire.message("/dispatcher/done", ["register"]) }
-
-fn register_stand(stand: net.Socket, addresses: [Str] = ["/page"]) {
-  expect ask(stand, register(addresses)) == [registered()]
-}
-
-fn connect_stand(addresses: [Str] = ["/page"]) -> net.Socket {
-  stand = connect()
-  register_stand(stand, addresses)
-  stand
-}
-
-fn page_at(time: Moment, number: Int) -> List<u8> { wire.bundle(wire.tag_at(time), [page(number)]) }
 
 test "traffic that never pauses doesn't hold up a waiting cue" {
   with_server(() => {
@@ -202,23 +102,6 @@ test "a shutdown that cuts a backlog short logs how much of it wasn't sent" {
 
 // ## Cues that are too far ahead
 
-// Sets the clock to a whole second, and gives `client` a console, a stand that has registered, and
-// that time.
-fn with_console_and_stand(client: concurrent fn(net.Socket, net.Socket, Moment)) {
-  with_server(() => {
-    stand = connect_stand()
-    set_clock(Moment.from_seconds(1_803_891_600))  // 2027-03-01T09:00:00Z
-    client(connect(), stand, Clock.now())
-  })
-}
-
-// This takes no time, so no lease runs out.
-fn set_clock(time: Moment) { Clock.ms += (time - Clock.now()).ms() }
-
-fn page(number: Int) -> List<u8> { wire.message("/page", ["{number}"]) }
-
-fn logged_only(words: Str) -> Bool { Log.lines.size == 1 and Log.lines[0].contains(words) }
-
 test "one line gives the time of a packet's latest cue, and the server's own" {
   with_console_and_stand((console, stand, start) => {
     cues = [page_at(start + 24h * 365, 2), page_at(start + 48h, 3)]
@@ -300,32 +183,6 @@ test "a waiting cue is kept when the clock is set back, though a new one for its
 
 // ## Passages
 
-// Returns all of the replies.
-fn ask(socket: net.Socket, datagram: [u8]) -> List<List<u8>> {
-  send(socket, datagram)
-  receive_all(socket)
-}
-
-fn heading(verb: Str, name: Str) -> List<u8> { wire.message("/dispatcher/{verb}", [name]) }
-
-fn headed(verb: Str, name: Str, elements: [List<u8>]) -> List<u8> {
-  wire.bundle(1, [heading(verb, name)] + elements)
-}
-
-fn done(verb: Str, name: Str, accepted: Int, withdrawn: Int) -> List<u8> {
-  wire.message("/dispatcher/done", [verb, name], [accepted, withdrawn])
-}
-
-fn refused(strings: [Str]) -> List<u8> { wire.message("/dispatcher/refused", strings) }
-
-fn times_logged(words: Str) -> Int { Log.lines.count(line => line.contains(words)) }
-
-// Waits until every cue in these tests is past, and returns what the stand hasn't read yet.
-fn receive_the_rest(stand: net.Socket) -> List<List<u8>> {
-  _ = tasks.sleep(10s)
-  receive_all(stand)
-}
-
 test "a passage's reply counts its cues, including those that go out at once" {
   with_console_and_stand((console, stand, start) => {
     later = [page_at(start + 1s, 3), page_at(start + 2s, 4)]
@@ -394,10 +251,6 @@ test "the largest cue that can be read with a heading can be sent" {
 }
 
 // ## Withdrawing
-
-fn withdraw(names: [Str]) -> List<u8> { wire.message("/dispatcher/withdraw", names) }
-
-fn withdrew(count: Int) -> List<u8> { wire.message("/dispatcher/done", ["withdraw"], [count]) }
 
 test "anyone may withdraw the rest of a passage that has begun" {
   with_console_and_stand((console, stand, start) => {
@@ -571,24 +424,6 @@ test "an old cue that's due as its replacement is read goes out first, and isn't
 
 // ## Delaying
 
-fn delay_by(name: Str, ms: Int) -> List<u8> { wire.message("/dispatcher/delay", [name], [ms]) }
-
-fn delayed(name: Str, count: Int) -> List<u8> {
-  wire.message("/dispatcher/done", ["delay", name], [count])
-}
-
-// Fills the schedule with cues of no passage, which are due from `time` on, and returns them.
-fn fill_all_but_two_places(console: net.Socket, time: Moment) -> List<List<u8>> {
-  pages = List.filled_by(9998, i => page_at(time + 1ms * i, 0))
-  for chunk in pages.chunks(200) { expect ask(console, wire.bundle(1, chunk)).is_empty() }
-  pages
-}
-
-// Adds cues to a passage, and expects each of them to be counted.
-fn add_to(name: Str, console: net.Socket, pages: [List<u8>]) {
-  expect ask(console, headed("passage", name, pages)) == [done("passage", name, pages.size, 0)]
-}
-
 test "anyone may delay the rest of a passage that has begun" {
   with_console_and_stand((console, stand, start) => {
     add_to("A", console, [1, 2, 3].map(number => page_at(start + 1s * number, number)))
@@ -719,15 +554,6 @@ test "a delay that would wrap a tag around in 2036 is refused, and no cue goes o
 }
 
 // ## Cues that come from a display
-
-fn unregister() -> List<u8> { wire.message("/dispatcher/unregister") }
-
-fn unregistered() -> List<u8> { wire.message("/dispatcher/done", ["unregister"]) }
-
-// The socket's host and port, as the log shows them.
-fn source_of(socket: net.Socket) -> Text {
-  "\"127.0.0.1:{LocalPort.of_socket(socket) else panic("no port")}\""
-}
 
 test "a stand that echoes its cues doesn't repeat them for anyone" {
   skipped = each(0, 20)  // It sends back each bundle, or just the message that's in it.

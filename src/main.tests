@@ -1,6 +1,9 @@
 // These tests run the real main on a simulated network and clock.
 import tasks
 import server/scenarios { checkpoint, move_clock, send_sigterm, udp_connect_to, wait, write_bytes }
+import ./tests/protocol {
+  delay_by, delayed, done, headed, heading, page, refused, registered, unregister, unregistered,
+}
 import ./wire { bundle, message }
 
 with scenarios
@@ -41,11 +44,8 @@ fn now() -> Moment { Moment.from_ms(checkpoint().at) }
 
 fn tag_in(delay: Duration) -> u64 { wire.tag_at(now() + delay) }
 
-fn page(number: Int) -> List<u8> { message("/page", ["{number}"]) }
-
 fn register(stand: Str, addresses: [Str]) {
-  expect send(stand, message("/dispatcher/register", addresses))
-    == message("/dispatcher/done", ["register"])
+  expect send(stand, protocol.register(addresses)) == registered()
 }
 
 test "a display registers, or is told why it can't" {
@@ -54,8 +54,7 @@ test "a display registers, or is told why it can't" {
 
     since = checkpoint()
     for bad in ["page", "/violin/*", "/dispatcher/done"] {
-      expect send("violin", message("/dispatcher/register", ["/good", bad]))
-        == message("/dispatcher/refused", ["bad_addresses"])
+      expect send("violin", protocol.register(["/good", bad])) == refused(["bad_addresses"])
     }
 
     expect since.was_logged("the arguments must be OSC addresses")
@@ -67,8 +66,7 @@ test "each of a display's 16 addresses counts, and a 17th refuses the whole regi
     addresses = List.filled_by(17, i => "/part{i}")
     names = addresses.map(address => address[..])
     register("violin", names[..16])
-    expect send("violin", message("/dispatcher/register", names))
-      == message("/dispatcher/refused", ["too_many_addresses"])
+    expect send("violin", protocol.register(names)) == refused(["too_many_addresses"])
 
     messages = names.map(name => message(name))
     cue(bundle(1, messages))
@@ -79,8 +77,7 @@ test "each of a display's 16 addresses counts, and a 17th refuses the whole regi
 test "a display gets no more cues once it has unregistered, or been silent for a minute" {
   with_server(() => {
     for stand in ["violin", "horn", "harp"] { register(stand, ["/page"]) }
-    expect send("harp", message("/dispatcher/unregister"))
-      == message("/dispatcher/done", ["unregister"])
+    expect send("harp", unregister()) == unregistered()
     move_clock(2h)  // Setting the date doesn't end a lease.
     wait(50s)
     cue(page(1))
@@ -241,7 +238,7 @@ test "no part of a refused packet goes out, and the log says why" {
       (bundle(tag_in(3s), [bundle(1, [page(3)])]), "a nested bundle (immediately) is timed"),
       (bundle(tag_in(25h), [page(3)]), "more than 24 hours ahead"),
       (message("page"), "a message's address isn't valid"),
-      (message("/dispatcher/register", ["/page"]), "can't be in a bundle"),
+      (protocol.register(["/page"]), "can't be in a bundle"),
     ] {
       since = checkpoint()
       cue(bundle(1, [page(1), bundle(tag_in(1s), [page(2)]), bad]))
@@ -286,13 +283,11 @@ test "of consoles that replace a passage at once, just one's cues are left, and 
     register("violin", ["/page"])
     times = [tag_in(10s), tag_in(11s)]
     tempos = List.filled_by(3, i => times.map(time => bundle(time, [page(i)])))
-    heading = message("/dispatcher/replace", ["A"])
     replies = simulate(
       only: [],
-      () => tasks.map_index(3, i => send("console-{i}", bundle(1, [heading] + tempos[i]), 1s)),
+      () => tasks.map_index(3, i => send("console-{i}", headed("replace", "A", tempos[i]), 1s)),
     )
-    expect replies.sorted()
-      == [0, 2, 2].map(withdrawn => message("/dispatcher/done", ["replace", "A"], [2, withdrawn]))
+    expect replies.sorted() == [0, 2, 2].map(withdrawn => done("replace", "A", 2, withdrawn))
     wait(12s)
     expect tempos.has(receive_all("violin"))
   })
@@ -302,11 +297,11 @@ test "the delays of consoles that send at once all add up" {
   with_server(() => {
     register("violin", ["/page"])
     start = now()
-    packet = bundle(tag_in(10s), [message("/dispatcher/passage", ["A"]), page(1)])
-    expect send("console", packet) == message("/dispatcher/done", ["passage", "A"], [1, 0])
-    delays = [1000, 2000, 4000].map(ms => message("/dispatcher/delay", ["A"], [ms]))
+    packet = bundle(tag_in(10s), [heading("passage", "A"), page(1)])
+    expect send("console", packet) == done("passage", "A", 1, 0)
+    delays = [1000, 2000, 4000].map(ms => delay_by("A", ms))
     replies = simulate(only: [], () => tasks.map_index(3, i => send("console-{i}", delays[i], 1s)))
-    expect replies == List.filled(3, message("/dispatcher/done", ["delay", "A"], [1]))
+    expect replies == List.filled(3, delayed("A", 1))
     expect receive_at("violin", start + 17s) == bundle(wire.tag_at(start + 17s), [page(1)])
     expect receive("violin", 10s).is_empty()
   })

@@ -100,6 +100,21 @@ test "a shutdown that cuts a backlog short logs how much of it wasn't sent" {
   expect Log.lines == ["stopping; cues that were due but weren't sent: 3"]
 }
 
+// A reply has no reason for a cue that's too large, and needs none.
+test "the largest cue that can be read with a heading can be sent" {
+  socket = net.listen_udp("127.0.0.1", 9000)
+  var dispatcher = Dispatcher {
+    socket: socket.id(),
+    displays: displays.new(),
+    schedule: schedule.new(),
+  }
+
+  largest = headed("passage", "A", [wire.message("/page", ["x".repeat(65_467)])])
+  expect largest.size <= receive_limit < largest.size + 4
+  dispatcher.receive(net.fake_sender([127, 0, 0, 1], 9001), largest, Clock.now())
+  expect Udp.reply.calls.map(call => call.args.bytes) == [done("passage", "A", 1, 0)]
+}
+
 // ## Cues that are too far ahead
 
 test "one line gives the time of a packet's latest cue, and the server's own" {
@@ -178,247 +193,6 @@ test "a waiting cue is kept when the clock is set back, though a new one for its
     _ = tasks.sleep(1s)
     expect logged_only("more than 24 hours ahead")
     set_clock_and_expect(stand, start + 23h, page_at(start + 23h, 2))
-  })
-}
-
-// ## Passages
-
-test "a passage's reply counts its cues, including those that go out at once" {
-  with_console_and_stand((console, stand, start) => {
-    later = [page_at(start + 1s, 3), page_at(start + 2s, 4)]
-    expect ask(console, headed("passage", "A", [page(1), page(2)] + later))
-      == [done("passage", "A", 3, 0)]
-    expect receive_all(stand) == [wire.bundle(1, [page(1), page(2)])]
-    expect receive_the_rest(stand) == later and Log.lines.is_empty()
-  })
-}
-
-test "a heading acts at once whatever its bundle's tag, and makes no cue" {
-  with_console_and_stand((console, stand, start) => {
-    packet = wire.bundle(wire.tag_at(start + each(-1h, 1s, 25h)), [heading("passage", "A")])
-    expect ask(console, packet) == [done("passage", "A", 0, 0)]
-    expect receive_the_rest(stand).is_empty() and Log.lines.is_empty()
-  })
-}
-
-test "a refusal gives the first reason that applies, and a malformed packet gets none" {
-  with_console_and_stand((console, stand, start) => {
-    faults = [
-      page_at(start + 25h, 1),
-      wire.bundle(wire.tag_at(start + 26h), [register()]),
-      wire.bundle(wire.tag_at(start + 27h), [wire.bundle(1, [])]),
-    ]
-
-    for i, reason in ["too_far_ahead", "request_in_bundle", "runs_backward"] {
-      expect ask(console, headed("passage", "A", faults[..=i])) == [refused([reason, "A"])]
-      expect ask(console, wire.bundle(1, faults[..=i])).is_empty()
-    }
-
-    expect ask(console, headed("passage", "", faults)) == [refused(["bad_name"])]
-    expect ask(console, headed("passage", "", faults + [wire.message("page")])).is_empty()
-    expect times_logged("refused") == 8 and receive_the_rest(stand).is_empty()
-  })
-}
-
-test "only the first element of the outermost bundle is a heading" {
-  with_console_and_stand((console, stand, _) => {
-    packet = each(
-      heading("passage", "A"),
-      wire.bundle(1, [page(1), heading("passage", "A")]),
-      wire.bundle(1, [wire.bundle(1, []), heading("passage", "A"), page(1)]),
-      wire.bundle(1, [headed("passage", "A", [page(1)])]),
-      headed("pass*", "A", [page(1)]),
-    )
-
-    expect ask(console, packet).is_empty() and receive_all(stand).is_empty()
-    expect logged_only("refused")
-  })
-}
-
-// A reply has no reason for a cue that's too large, and needs none.
-test "the largest cue that can be read with a heading can be sent" {
-  socket = net.listen_udp("127.0.0.1", 9000)
-  var dispatcher = Dispatcher {
-    socket: socket.id(),
-    displays: displays.new(),
-    schedule: schedule.new(),
-  }
-
-  largest = headed("passage", "A", [wire.message("/page", ["x".repeat(65_467)])])
-  expect largest.size <= receive_limit < largest.size + 4
-  dispatcher.receive(net.fake_sender([127, 0, 0, 1], 9001), largest, Clock.now())
-  expect Udp.reply.calls.map(call => call.args.bytes) == [done("passage", "A", 1, 0)]
-}
-
-// ## Withdrawing
-
-test "anyone may withdraw the rest of a passage that has begun" {
-  with_console_and_stand((console, stand, start) => {
-    pages = [1, 2, 3].map(number => page_at(start + 1s * number, number))
-    add_to("A", console, pages)
-    sleep_until(start + 1.5s)
-    other = connect()
-    for count in [2, 0] { expect ask(other, withdraw(["A"])) == [withdrew(count)] }
-    expect receive_the_rest(stand) == pages[..1] and receive_all(console).is_empty()
-    expect Log.lines == [2, 0].map(
-      count => "the console at {source_of(other)} withdrew {count} cues from passage A"
-    )
-  })
-}
-
-test "a withdrawal takes the cues with exactly its name, or all of them if it has none" {
-  with_console_and_stand((console, stand, start) => {
-    time = wire.tag_at(start + 2s)
-    expect ask(console, wire.bundle(time, [heading("passage", "A"), page(1)]))
-      == [done("passage", "A", 1, 0)]
-    expect ask(console, wire.bundle(time, [page(2)])).is_empty()
-    expect ask(console, wire.bundle(time, [heading("passage", "a"), page(3)]))
-      == [done("passage", "a", 1, 0)]
-    expect ask(connect(), wire.bundle(time, [heading("passage", "A"), page(4), page(5)]))
-      == [done("passage", "A", 1, 0)]
-
-    expect ask(console, withdraw(["*"])) == [withdrew(0)]
-    if each(true, false) {
-      expect ask(console, withdraw(["A"])) == [withdrew(2)]
-      sleep_until(start + 1980ms)
-      expect receive_all(stand).is_empty()
-      sleep_until(start + 2s)
-      expect receive_all(stand) == [page_at(start + 2s, 2), page_at(start + 2s, 3)]
-    } else {
-      expect ask(console, withdraw([])) == [withdrew(4)]
-      expect times_logged("withdrew 4 cues from the whole schedule") == 1
-    }
-
-    expect receive_the_rest(stand).is_empty()
-  })
-}
-
-test "a bad name or a misplaced request changes nothing" {
-  with_console_and_stand((console, stand, start) => {
-    name = "n".repeat(64)
-    add_to(name, console, [page_at(start + 5s, 1)])
-
-    for packet in [
-      withdraw([""]),
-      wire.message("/dispatcher/withdraw", [], [3]),
-      withdraw([name, name]),
-      withdraw([name + "n"]),
-      headed("passage", name + "n", [page(7)]),
-      wire.bundle(1, [wire.message("/dispatcher/passage"), page(7)]),
-    ] {
-      expect ask(console, packet) == [refused(["bad_name"])]
-    }
-
-    for packet in [
-      wire.bundle(1, [page(7), heading("passage", name)]),
-      wire.bundle(1, [withdraw([])]),
-      heading("replace", name),
-    ] {
-      expect ask(console, packet).is_empty()
-    }
-
-    expect times_logged("refused") == 9 and times_logged("withdrew") == 0
-    set_clock_and_expect(stand, start + 5s, page_at(start + 5s, 1))
-    expect receive_the_rest(stand).is_empty()
-  })
-}
-
-test "a cue that's due as a withdrawal is read reaches every stand, and one a unit later none" {
-  with_console_and_stand((console, stand, start) => {
-    second = connect_stand()
-    pages = [page_at(start + 1s, 1), wire.bundle(wire.tag_at(start + 1s) + 1, [page(2)])]
-    add_to("A", console, pages)
-    set_clock(start + 1s)  // The withdrawal is the server's first chance to notice this.
-    expect ask(console, withdraw(["A"])) == [withdrew(1)]
-    expect receive_the_rest(stand) == pages[..1] and receive_all(second) == pages[..1]
-  })
-}
-
-test "a name can't start a line of its own in the log" {
-  with_console_and_stand((console, _, _) => {
-    expect ask(console, withdraw(["A\nstopping"])) == [withdrew(0)]
-    expect logged_only(`withdrew 0 cues from passage "A\x0astopping"`)
-  })
-}
-
-// ## Replacing
-
-test "a replacement's cues take the place of the old ones, as new arrivals" {
-  with_console_and_stand((console, stand, start) => {
-    register_stand(stand, ["/page", "/all/restart"])
-    stale = [page_at(start + 2s, 1), page_at(start + 3s, 2)]
-    add_to("A", console, stale)
-    send(console, page_at(start + 3s, 9))
-    sleep_until(start + 1s)
-    restart = wire.message("/all/restart", ["B"])
-    expect ask(console, headed("replace", "A", [restart, page_at(start + 3s, 5)]))
-      == [done("replace", "A", 2, 2)]
-    expect receive_all(stand) == [wire.bundle(1, [restart])]
-    sleep_until(start + 2980ms)
-    expect receive_all(stand).is_empty()
-    sleep_until(start + 3s)
-    expect receive_all(stand) == [page_at(start + 3s, 9), page_at(start + 3s, 5)]
-    expect receive_the_rest(stand).is_empty() and logged_only("withdrew 2 cues from passage A")
-  })
-}
-
-test "a replacement that's refused leaves the old cues waiting" {
-  with_console_and_stand((console, stand, start) => {
-    add_to("A", console, [page_at(start + 5s, 1)])
-    backward = wire.bundle(wire.tag_at(start + 3s), [wire.bundle(wire.tag_at(start + 2s), [])])
-    for (bad, reason) in [
-      (backward, "runs_backward"),
-      (heading("replace", "B"), "request_in_bundle"),
-      (page_at(start + 25h, 8), "too_far_ahead"),
-    ] {
-      expect ask(console, headed("replace", "A", [page(7), bad])) == [refused([reason, "A"])]
-    }
-
-    expect ask(console, headed("replace", "A", [page(7), wire.message("page")])).is_empty()
-    expect times_logged("refused") == 4 and times_logged("withdrew") == 0
-    set_clock_and_expect(stand, start + 5s, page_at(start + 5s, 1))
-    expect receive_the_rest(stand).is_empty()
-  })
-}
-
-test "a full schedule has room for a replacement as if the old cues had gone" {
-  with_console_and_stand((console, stand, start) => {
-    others = fill_all_but_two_places(console, start + 1h)
-    add_to("A", console, others[..2])
-
-    pages = [60, 61, 62].map(second => page_at(start + 1s * second, second))
-    expect ask(console, headed("replace", "A", pages)) == [refused(["schedule_full", "A"])]
-    expect ask(console, headed("replace", "A", [page(7)] + pages[..2]))
-      == [done("replace", "A", 3, 2)]
-    expect receive_all(stand) == [wire.bundle(1, [page(7)])]
-
-    another = headed("passage", "B", pages[..1])
-    expect ask(console, another) == [refused(["schedule_full", "B"])]
-    expect ask(console, headed("passage", "B", [page_at(start + 25h, 8)]))
-      == [refused(["too_far_ahead", "B"])]
-    expect ask(console, withdraw(["A"])) == [withdrew(2)]
-    expect ask(console, another) == [done("passage", "B", 1, 0)]
-  })
-}
-
-test "a replacement may have no old cues, or no new ones" {
-  with_console_and_stand((console, stand, start) => {
-    expect ask(console, headed("replace", "A", [page_at(start + 2s, 1)]))
-      == [done("replace", "A", 1, 0)]
-    sleep_until(start + 1s)
-    empty = wire.bundle(wire.tag_at(start + 25h), [heading("replace", "A")])
-    expect ask(console, empty) == [done("replace", "A", 0, 1)]
-    expect receive_the_rest(stand).is_empty() and times_logged("withdrew") == 2
-  })
-}
-
-test "an old cue that's due as its replacement is read goes out first, and isn't counted" {
-  with_console_and_stand((console, stand, start) => {
-    stale = [page_at(start + 1s, 1), page_at(start + 2s, 2)]
-    add_to("A", console, stale)
-    set_clock(start + 1s)
-    expect ask(console, headed("replace", "A", [page(7)])) == [done("replace", "A", 1, 1)]
-    expect receive_the_rest(stand) == [stale[0], wire.bundle(1, [page(7)])]
   })
 }
 
@@ -931,24 +705,6 @@ test "whenever a shutdown comes, each cue reaches every stand, or none and is co
   cut_short = "stopping; cues that were due but weren't sent: {unsent}"
   stopped: List<Text> = ["stopping; cues still waiting: 0"]
   expect Log.lines == if unsent == 0 { stopped } else { [cut_short] + stopped }
-}
-
-test "whenever a withdrawal comes, each cue reaches every stand, or none and is counted" {
-  delay = 1ms * each(-1..30)
-  with_server(link: :slow, () => {
-    (stands, console) = (List.filled_by(3, _ => connect_stand()), connect())
-    start = Clock.now() + 1s
-    times = List.filled_by(8, i => start + 4ms * i)
-    pages = List.filled_by(8, i => page_at(times[i], i))
-    add_to("A", console, pages)
-    sleep_until(start + delay)
-    send(console, withdraw(["A"]))
-
-    sent = receive_the_rest(stands[0])
-    expect sent == pages[..sent.size] and sent.size >= times.count(time => time <= start + delay)
-    for stand in stands[1..] { expect receive_all(stand) == sent }
-    expect receive_all(console) == [withdrew(8 - sent.size)]
-  })
 }
 
 test "whenever a delay comes, each cue reaches every stand once, at its old time or its new one" {

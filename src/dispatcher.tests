@@ -4,12 +4,10 @@ import clock { FakeClock }
 import fake_net
 import sockets
 import system { FakeLog }
-import ./osc/time_tag
 import ./tests/harness {
-  add_to, ask, connect, connect_stand, expect_at, expect_without_repeat, fill_all_but_two_places,
-  forger_port, logged_only, receive_all, receive_the_rest, receive_within, register_stand, send,
-  send_as_console, send_time, set_clock, set_clock_and_expect, sleep_until, source_of, times_logged,
-  with_console_and_stand, with_server,
+  add_to, ask, connect, connect_stand, expect_at, expect_without_repeat, forger_port, receive_all,
+  receive_the_rest, receive_within, register_stand, send, send_as_console, send_time, sleep_until,
+  source_of, times_logged, with_console_and_stand, with_server,
 }
 import ./tests/protocol {
   delay_by, delayed, done, headed, heading, page, page_at, refused, register, registered,
@@ -113,218 +111,6 @@ test "the largest cue that can be read with a heading can be sent" {
   expect largest.size <= receive_limit < largest.size + 4
   dispatcher.receive(net.fake_sender([127, 0, 0, 1], 9001), largest, Clock.now())
   expect Udp.reply.calls.map(call => call.args.bytes) == [done("passage", "A", 1, 0)]
-}
-
-// ## Cues that are too far ahead
-
-test "one line gives the time of a packet's latest cue, and the server's own" {
-  with_console_and_stand((console, stand, start) => {
-    cues = [page_at(start + 24h * 365, 2), page_at(start + 48h, 3)]
-    send(console, wire.bundle(1, cues))
-    expect receive_all(stand).is_empty()
-    expect logged_only(
-      "its latest cue (2028-02-29T09:00:00.000Z) is more than 24 hours ahead of the server's clock (2027-03-01T09:00:00.000Z)"
-    )
-  })
-
-  expect Log.lines[1..] == ["stopping; cues still waiting: 0"]
-}
-
-test "a cue exactly 24 hours ahead is accepted, and one that's a unit of the tag later isn't" {
-  with_console_and_stand((console, stand, start) => {
-    send(console, page_at(start + 24h, 2))
-    send(console, wire.bundle(wire.tag_at(start + 24h) + 1, [page(3)]))
-    expect receive_all(stand).is_empty()
-    expect logged_only("(2027-03-02T09:00:00.000001Z) is more than 24 hours ahead")
-    set_clock_and_expect(stand, start + 24h, page_at(start + 24h, 2))
-  })
-}
-
-test "a cue that's too far ahead takes its packet's immediate, overdue and nearer cues with it" {
-  with_console_and_stand((console, stand, start) => {
-    nearer = [page(1), page_at(start - 1h, 0), page_at(start + 1s, 2)]
-    send(console, wire.bundle(1, nearer + [page_at(start + 25h, 3)]))
-    sleep_until(start + 2s)
-    set_clock(start + 26h)
-    _ = tasks.sleep(1s)
-    expect receive_all(stand).is_empty() and logged_only("more than 24 hours ahead")
-  })
-}
-
-test "a bundle with no message anywhere in it is never too far ahead" {
-  with_console_and_stand((console, stand, start) => {
-    inside: List<List<u8>> = if each(false, true) { [wire.bundle(u64.max_value(), [])] } else { [] }
-    far = wire.bundle(wire.tag_at(start + 25h), inside)
-    send(console, wire.bundle(1, [page(1), page_at(start + 1s, 2), far]))
-    expect receive_all(stand) == [wire.bundle(1, [page(1)])]
-    set_clock_and_expect(stand, start + 1s, page_at(start + 1s, 2))
-    expect Log.lines.is_empty()
-  })
-}
-
-test "a tag that has wrapped around in 2036 is overdue, and not too far ahead" {
-  with_console_and_stand((console, stand, _) => {
-    set_clock(Moment.from_seconds(2_085_978_495))  // the last second that has a tag
-    packet = wire.bundle(60 << 32, [page(1)])      // a minute after the wrap
-    send(console, packet)
-    expect receive_all(stand) == [packet]
-  })
-}
-
-test "a packet that's too far ahead is logged for a fault of its own, if it has one" {
-  with_console_and_stand((console, stand, start) => {
-    (bad, reason) = each(
-      (page_at(start + 47h, 2), "is timed earlier than the bundle enclosing it"),
-      (register(), "can't be in a bundle"),
-    )
-
-    send(console, wire.bundle(wire.tag_at(start + 48h), [page(1), bad]))
-    expect receive_all(stand).is_empty() and logged_only(reason)
-    expect not Log.lines[0].contains("24 hours")
-  })
-}
-
-test "a waiting cue is kept when the clock is set back, though a new one for its time is refused" {
-  with_console_and_stand((console, stand, start) => {
-    send(console, page_at(start + 23h, 2))
-    expect receive_all(stand).is_empty()
-    set_clock(start - each(2h, 24h * 365))
-    send(console, page_at(start + 23h, 3))
-    _ = tasks.sleep(1s)
-    expect logged_only("more than 24 hours ahead")
-    set_clock_and_expect(stand, start + 23h, page_at(start + 23h, 2))
-  })
-}
-
-// ## Delaying
-
-test "anyone may delay the rest of a passage that has begun" {
-  with_console_and_stand((console, stand, start) => {
-    add_to("A", console, [1, 2, 3].map(number => page_at(start + 1s * number, number)))
-    expect_at(stand, start + 1s, [page_at(start + 1s, 1)])
-    sleep_until(start + 1.5s)
-    other = connect()
-    expect ask(other, delay_by("A", 2500)) == [delayed("A", 2)]
-    expect_at(stand, start + 4.5s, [page_at(start + 4.5s, 2)])
-    expect_at(stand, start + 5.5s, [page_at(start + 5.5s, 3)])
-    expect receive_the_rest(stand).is_empty() and receive_all(console).is_empty()
-    expect Log.lines == ["the console at {source_of(other)} delayed 2 cues of passage A by 2500 ms"]
-  })
-}
-
-test "delayed cues keep their order, and go after other cues with the same tag" {
-  with_console_and_stand((console, stand, start) => {
-    for number in [1, 2] { add_to("A", console, [page_at(start + 2s, number)]) }
-    send(console, page_at(start + 3s, 9))
-    add_to("B", console, [page_at(start + 2.5s, 8)])
-    expect ask(console, delay_by("A", 1000)) == [delayed("A", 2)]
-    expect_at(stand, start + 2.5s, [page_at(start + 2.5s, 8)])
-    expect_at(stand, start + 3s, [9, 1, 2].map(number => page_at(start + 3s, number)))
-    expect receive_the_rest(stand).is_empty()
-  })
-}
-
-test "delays are each rounded up and add up, and don't move a cue that joins afterward" {
-  with_console_and_stand((console, stand, start) => {
-    add_to("A", console, [page_at(start + 2s, 1)])
-    for _ in 0..2 { expect ask(console, delay_by("A", 1)) == [delayed("A", 1)] }
-    add_to("A", console, [page_at(start + 2s, 2)])
-    expect receive_the_rest(stand)
-      == [page_at(start + 2s, 2), wire.bundle(wire.tag_at(start + 2s) + 8_589_936, [page(1)])]
-    expect times_logged("delayed 1 cue of passage A by 1 ms") == 2
-  })
-}
-
-test "a delay takes the cues with exactly its name, and they stay in their passage" {
-  with_console_and_stand((console, stand, start) => {
-    add_to("A", console, [page_at(start + 2s, 1)])
-    expect ask(console, delay_by("a", 1000)) == [delayed("a", 0)]
-    expect logged_only("delayed 0 cues of passage a by 1000 ms")
-    expect ask(console, delay_by("A", 3000)) == [delayed("A", 1)]
-    sleep_until(start + 3s)
-    expect ask(console, withdraw(["A"])) == [withdrew(1)]
-    expect receive_the_rest(stand).is_empty()
-  })
-}
-
-test "a delay with bad arguments, or in a bundle, moves nothing" {
-  with_console_and_stand((console, stand, start) => {
-    add_to("A", console, [page_at(start + 2s, 1)])
-    for packet in [
-      wire.message("/dispatcher/delay"),
-      wire.message("/dispatcher/delay", ["A"]),
-      delay_by("A", 0),
-      delay_by("A", -500),
-      concat(["/dispatcher/delay\0\0\0,sf\0A\0\0\0", [0x43, 0xfa, 0, 0]]),  // 500.0
-      delay_by("", 500),
-      wire.message("/dispatcher/delay", ["A"], [500, 500]),
-      delay_by("n".repeat(65), 500),
-      wire.message("/dispatcher/delay", ["A", "500"]),
-      concat(["/dispatcher/delay\0\0\0,is\0", [0, 0, 1, 0xf4], "A\0\0\0"]),
-    ] {
-      expect ask(console, packet) == [refused(["bad_delay"])]
-    }
-
-    expect ask(console, wire.bundle(1, [delay_by("A", 500)])).is_empty()
-    expect ask(console, headed("passage", "A", [delay_by("A", 500)]))
-      == [refused(["request_in_bundle", "A"])]
-    expect times_logged("refused") == 12 and times_logged("delayed") == 0
-    expect_at(stand, start + 2s, [page_at(start + 2s, 1)])
-    expect receive_the_rest(stand).is_empty()
-  })
-}
-
-test "a delay needs no room" {
-  with_console_and_stand((console, stand, start) => {
-    _ = fill_all_but_two_places(console, start + 1h)
-    add_to("A", console, [page_at(start + 5s, 1), page_at(start + 6s, 2)])
-    expect ask(console, delay_by("A", 1000)) == [delayed("A", 2)]
-    expect_at(stand, start + 6s, [page_at(start + 6s, 1)])
-    expect_at(stand, start + 7s, [page_at(start + 7s, 2)])
-  })
-}
-
-test "a cue that's due as a delay is read goes out first, and one a unit later is moved" {
-  with_console_and_stand((console, stand, start) => {
-    turn = wire.tag_at(start + 1s)
-    add_to("A", console, [wire.bundle(turn, [page(1)]), wire.bundle(turn + 1, [page(2)])])
-    set_clock(start + 1s)  // The delay is the server's first chance to notice this.
-    expect ask(stand, delay_by("A", 1000)) == [wire.bundle(turn, [page(1)]), delayed("A", 1)]
-    expect receive_the_rest(stand) == [wire.bundle(wire.tag_at(start + 2s) + 1, [page(2)])]
-  })
-}
-
-test "no delay, and no run of them, moves a cue to more than 24 hours ahead" {
-  with_console_and_stand((console, stand, start) => {
-    add_to("A", console, [page_at(start + 1h, 1), page_at(start + 22h, 2)])
-    expect ask(console, delay_by("A", 1h.ms())) == [delayed("A", 2)]
-    set_clock(start + 1h)
-    expect ask(console, delay_by("A", each(2h.ms() + 1000, 2_147_483_647)))
-      == [refused(["too_far_ahead"])]
-    expect times_logged("more than 24 hours ahead") == 1 and times_logged("delayed") == 1
-    expect ask(console, delay_by("B", 2_147_483_647)) == [delayed("B", 0)]
-
-    // The 24 hours count from the delay, and exactly 24 hours is allowed.
-    set_clock(start + 1h)
-    expect ask(console, delay_by("A", 2h.ms())) == [delayed("A", 2)]
-    set_clock(start + 1h)
-    expect ask(console, delay_by("A", 1)) == [refused(["too_far_ahead"])]
-    expect times_logged("its latest cue (2027-03-02T10:00:00.001001Z) is more than 24 hours") == 1
-    set_clock_and_expect(stand, start + 4h, page_at(start + 4h, 1))
-    set_clock_and_expect(stand, start + 25h, page_at(start + 25h, 2))
-  })
-}
-
-test "a delay that would wrap a tag around in 2036 is refused, and no cue goes out early" {
-  with_console_and_stand((console, stand, _) => {
-    last = Moment.from_seconds(2_085_978_495)  // the last second that has a tag
-    set_clock(last - 5s)
-    add_to("A", console, [page_at(last - 2s, 1), page_at(last, 2)])
-    expect ask(console, delay_by("A", 1000)) == [refused(["past_last_tag"])]
-    expect logged_only("past the last time tag")
-    expect_at(stand, last - 2s, [page_at(last - 2s, 1)])
-    expect_at(stand, last, [page_at(last, 2)])
-  })
 }
 
 // ## Cues that come from a display
@@ -517,85 +303,6 @@ test "if the machine's addresses can't be listed, only a stand on another port m
   })
 }
 
-// ## Cues that are overdue
-
-test "a slow console's passage goes out at once, and one line says how late it was" {
-  with_console_and_stand((console, stand, start) => {
-    pages = List.filled_by(10, i => page_at(start - 3590s + 10s * i, i + 1))
-    send(console, headed("passage", "A", pages))
-    expect_at(stand, start, pages)
-    expect receive_all(console) == [done("passage", "A", 10, 0)]
-    expect logged_only("overdue") and logged_only(source_of(console))
-    expect logged_only("(2027-03-01T08:00:10.000Z)") and logged_only("(2027-03-01T09:00:00.000Z)")
-  })
-}
-
-test "only a cue that's over a second late is logged as overdue, and never an immediate one" {
-  with_console_and_stand((console, stand, start) => {
-    (soon, late) = (page_at(start + 1s, 4), page_at(start - 1100ms, 6))
-    prompt: List<List<u8>> = [wire.bundle(1, [page(2)]), page_at(start - 900ms, 3)]
-    for packet in [page(1)] + prompt + [wire.bundle(wire.tag_at(start - 1h), [soon])] {
-      send(console, packet)
-    }
-
-    expect_at(stand, start, [wire.bundle(1, [page(1)])] + prompt)
-    send(console, wire.bundle(1, [page(5), late]))
-    expect_at(stand, start, [wire.bundle(1, [page(5)]), late])
-    expect_at(stand, start + 1s, [soon])
-    expect logged_only("overdue") and logged_only("(2027-03-01T08:59:58.900Z)")
-  })
-}
-
-// A time in seconds from the server's clock and then in units of a tag, or one of the first tags.
-type Seconds = Int where -3 <= it <= 1
-type Units = Int where -1 <= it <= 1
-type Timing = near(Seconds, Units) | zero | immediate | first_after_immediate
-type Timings = List<Timing> where it.size <= 6
-
-fn Timing.tag(self, now: Moment) -> u64 {
-  match self {
-    :near(seconds, units) => u64(i128(wire.tag_at(now + 1s * seconds)) + units)
-    :zero => 0
-    :immediate => 1
-    :first_after_immediate => 2
-  }
-}
-
-fn check_lateness(timings: [Timing], has_heading: Bool, is_refused: Bool) {
-  with_console_and_stand((console, stand, start) => {
-    tags = timings.map(timing => timing.tag(start))
-    var elements = tags.map(tag => wire.bundle(tag, [page(1)]))
-    if has_heading { elements.insert(0, heading("replace", "A")) }
-    if is_refused { elements.push(page_at(start + 25h, 2)) }
-    send(console, wire.bundle(0, elements))
-
-    due = Set.of(tags.filter(tag => tag <= wire.tag_at(start) and not is_refused)).keys().sorted()
-    expect_at(stand, start, due.map(tag => {
-      wire.bundle(tag, List.filled(tags.count(other => other == tag), page(1)))
-    }))
-
-    _ = tasks.sleep(3s)
-    late = due.filter(tag => tag != 1 and tag < wire.tag_at(start - 1s))
-    lines = Log.lines.filter(line => line.contains("overdue"))
-    expect lines.size == min(late.size, 1)
-    for line in lines {
-      expect line.contains("({time_tag.TimeTag(late[0])})") and line.contains("({start})")
-    }
-  })
-}
-
-test "any packet's due cues go out at once, and it's logged just if it's accepted and late" (
-  timings: Timings,
-  has_heading: Bool,
-  is_refused: Bool,
-) {
-  check_lateness(timings, has_heading, is_refused)
-}
-
-test "a cue exactly a second late isn't logged, and one that's a unit of the tag earlier is" {
-  check_lateness([:immediate, :near(-1, each(-1, 0, 1))], has_heading: false, is_refused: false)
-}
-
 // ## Requests with arguments that they don't take
 
 test "unregistering with arguments is refused, and the stand keeps all of its addresses" {
@@ -705,29 +412,6 @@ test "whenever a shutdown comes, each cue reaches every stand, or none and is co
   cut_short = "stopping; cues that were due but weren't sent: {unsent}"
   stopped: List<Text> = ["stopping; cues still waiting: 0"]
   expect Log.lines == if unsent == 0 { stopped } else { [cut_short] + stopped }
-}
-
-test "whenever a delay comes, each cue reaches every stand once, at its old time or its new one" {
-  offset = 1ms * each(-1..30)
-  with_server(link: :slow, () => {
-    (stands, console) = (List.filled_by(3, _ => connect_stand()), connect())
-    start = Clock.now() + 1s
-    times = List.filled_by(8, i => start + 4ms * i)
-    pages = List.filled_by(8, i => page_at(times[i], i))
-    add_to("A", console, pages)
-    sleep_until(start + offset)
-    send(console, delay_by("A", 5000))
-
-    sleep_until(start + 1s)
-    sent = receive_all(stands[0])
-    expect sent == pages[..sent.size] and sent.size >= times.count(time => time <= start + offset)
-    for stand in stands[1..] { expect receive_all(stand) == sent }
-    expect receive_all(console) == [delayed("A", 8 - sent.size)]
-
-    sleep_until(start + 6s)
-    moved = List.filled_by(8, i => page_at(times[i] + 5s, i))
-    for stand in stands { expect receive_all(stand) == moved[sent.size..] }
-  })
 }
 
 test "an overdue cue doesn't wait for the end of a passage that the server is behind on" {

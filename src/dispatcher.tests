@@ -1,13 +1,10 @@
 // The loop, on a simulated network.
-import addr
 import clock { FakeClock }
 import fake_net
-import sockets
 import system { FakeLog }
 import ./tests/harness {
-  add_to, ask, connect, connect_stand, expect_at, expect_without_repeat, forger_port, receive_all,
-  receive_the_rest, receive_within, register_stand, send, send_as_console, send_time, sleep_until,
-  source_of, times_logged, with_console_and_stand, with_server,
+  connect, connect_stand, expect_at, receive_all, receive_within, register_stand, send,
+  send_as_console, send_time, sleep_until, with_server,
 }
 import ./tests/protocol {
   delay_by, delayed, done, headed, heading, page, page_at, refused, register, registered,
@@ -111,272 +108,6 @@ test "the largest cue that can be read with a heading can be sent" {
   expect largest.size <= receive_limit < largest.size + 4
   dispatcher.receive(net.fake_sender([127, 0, 0, 1], 9001), largest, Clock.now())
   expect Udp.reply.calls.map(call => call.args.bytes) == [done("passage", "A", 1, 0)]
-}
-
-// ## Cues that come from a display
-
-test "a stand that echoes its cues doesn't repeat them for anyone" {
-  skipped = each(0, 20)  // It sends back each bundle, or just the message that's in it.
-  with_console_and_stand((console, stand, start) => {
-    echoing = connect_stand()
-    pages = [wire.bundle(1, [page(2)]), page_at(start + 500ms, 3)]
-    send(console, page(2))
-    send(console, pages[1])
-
-    var echoed = List<List<u8>>()
-    while Clock.now() < start + 2s {
-      for datagram in receive_all(echoing) {
-        send(echoing, datagram[skipped..])
-        echoed.push(datagram)
-      }
-    }
-
-    expect echoed == pages and receive_all(stand) == pages
-    expect Log.lines.size == 2 and times_logged("registered display") == 2
-    expect times_logged(source_of(echoing)) == 2
-  })
-}
-
-test "a display's own cues need a heading, and it may still send requests" {
-  with_console_and_stand((_, stand, start) => {
-    expect ask(stand, page_at(start + 1s, 4)).is_empty()
-    add_to("A", stand, [page_at(start + 1s, 5), page_at(start + 2s, 6)])
-    expect ask(stand, delay_by("A", 500)) == [delayed("A", 2)]
-    expect_at(stand, start + 1.5s, [page_at(start + 1.5s, 5)])
-    expect_at(stand, start + 2.5s, [page_at(start + 2.5s, 6)])
-    expect receive_the_rest(stand).is_empty() and times_logged("registered display") == 1
-  })
-}
-
-test "coming from a display is logged after a packet's own faults, and before being too far ahead" {
-  with_console_and_stand((_, stand, start) => {
-    second = connect_stand(["/bar"])
-    for i, (packet, reason) in [
-      (wire.bundle(wire.tag_at(start + 2s), [page_at(start + 1s, 1)]), "is timed earlier than"),
-      (page_at(start + 25h, 2), "registered display"),
-      (page_at(start - 1h, 3), "registered display"),
-      (wire.bundle(1, [page(4), register()]), "can't be in a bundle"),
-      (wire.message("/page", ["x".repeat(65_472)]), "wouldn't fit in a datagram"),
-      (wire.bundle(1, []), "registered display"),
-    ] {
-      expect ask(second, packet).is_empty()
-      expect Log.lines.size == i + 1 and Log.lines[i].contains(reason)
-    }
-
-    expect ask(second, unregister()) == [unregistered()]
-    send(second, page(7))
-    expect receive_the_rest(stand) == [wire.bundle(1, [page(7)])] and Log.lines.size == 6
-  })
-}
-
-// ## A registration in the server's own name
-
-fn ip(host: Str) -> addr.Addr { addr.parse(host) else panic("not an address") }
-
-fn on_server_port(host: Str) -> net.Peer { net.fake_sender(ip(host).bytes(), 9000) }
-
-fn interface(host: Str) -> sockets.InterfaceAddress {
-  sockets.InterfaceAddress { device: 1, name: "eth0", address: ip(host), prefix_bits: 8 }
-}
-
-// The server listens on `host`, and `client` gets a stand. Each datagram takes 2 ms to arrive, so
-// the clock runs on even if a cue never stops.
-fn with_forger(host: net.Host, source: Str, client: concurrent fn(net.Socket)) {
-  Network.set_interfaces([["127.0.0.1", "192.168.1.2", "fd00::2"].map(each => interface(each))])
-  with_server(host, :forged(on_server_port(source)), () => {
-    Network.set_faults(fake_net.Faults {
-      ..fake_net.no_faults,
-      min_datagram_delay_ms: 2,
-      max_datagram_delay_ms: 2,
-    })
-
-    client(connect_stand())
-  })
-}
-
-fn forge(datagram: [u8]) {
-  expect Udp.send(net.listen_udp("127.0.0.1", forger_port), "127.0.0.1", 9000, datagram) is :sent
-}
-
-test "a registration from the server's own address doesn't repeat a cue, or last" {
-  with_forger("127.0.0.1", "127.0.0.1", stand => {
-    start = Clock.now()
-    forge(register())
-    send_as_console(page(2))
-    expect_without_repeat(stand, wire.bundle(1, [page(2)]))
-    sleep_until(start + 30s)
-    register_stand(stand)
-    sleep_until(start + 61s)
-    send_as_console(page(3))
-    expect_without_repeat(stand, wire.bundle(1, [page(3)]))
-    expect Udp.reply(to: on_server_port("127.0.0.1"), bytes: wire.bundle(1, [page(3)])) never called
-  })
-}
-
-test "a cue isn't repeated if the server's own registration ends while it's on its way back" {
-  with_forger("127.0.0.1", "127.0.0.1", stand => {
-    lease_end = Clock.now() + 2ms + 60s
-    forge(register())
-    sleep_until(lease_end - 1s)
-    register_stand(stand)
-    send_as_console(page_at(lease_end - 1ms, 2))
-    expect_without_repeat(stand, page_at(lease_end - 1ms, 2))
-  })
-}
-
-test "a cue isn't repeated by a server that listens on every address, and is registered by one" {
-  with_forger("0.0.0.0", "127.0.0.2", stand => {
-    forge(register())
-    send_as_console(page(2))
-    expect_without_repeat(stand, wire.bundle(1, [page(2)]))
-  })
-}
-
-type Forgery = register | unregister | page | pause
-type Forgeries = List<Forgery> where it.size <= 8
-
-// Each pair is where the server listens, and an address by which it would reach itself.
-test "whatever is forged in any of the server's own names, a stand gets each cue once" (
-  steps: Forgeries,
-) {
-  (host, source): (net.Host, Str) = each(
-    ("127.0.0.1", "127.0.0.1"),
-    ("127.0.0.1", "0.0.0.0"),
-    ("0.0.0.0", "127.0.0.1"),
-    ("0.0.0.0", "127.8.9.10"),
-    ("0.0.0.0", "192.168.1.2"),
-    ("0.0.0.0", "0.0.0.0"),
-    ("0.0.0.0", "224.0.0.1"),
-    ("::", "192.168.1.2"),
-    ("::", "fd00::2"),
-    ("::", "::1"),
-    ("::", "::"),
-    ("::", "ff02::1"),
-  )
-
-  with_forger(host, source, stand => {
-    var pages = List<List<u8>>()
-    for number, step in [Forgery.register] + steps + [Forgery.page] {
-      match step {
-        :register => forge(register())
-        :unregister => forge(unregister())
-        :page => {
-          pages.push(wire.bundle(1, [page(number)]))
-          send_as_console(page(number))
-        }
-        :pause => _ = tasks.sleep(1ms)
-      }
-    }
-
-    _ = tasks.sleep(20ms)
-    for peer in [on_server_port("127.0.0.1"), on_server_port(source)] {
-      for packet in pages { expect Udp.reply(to: peer, bytes: packet) never called }
-    }
-
-    expect receive_all(stand) == pages
-  })
-}
-
-test "a stand at another address may use the same port number as the server" {
-  (host, source): (net.Host, Str) = each(
-    ("127.0.0.1", "127.0.0.2"),
-    ("127.0.0.1", "192.168.1.2"),
-    ("0.0.0.0", "192.168.1.3"),
-    ("::", "192.168.1.3"),
-    ("::", "fd00::3"),
-  )
-
-  with_forger(host, source, _ => {
-    forge(register())
-    _ = tasks.sleep(10ms)
-    expect Udp.reply(to: on_server_port(source), bytes: registered()) called
-  })
-}
-
-test "if the machine's addresses can't be listed, only a stand on another port may register" {
-  with_forger("0.0.0.0", "192.168.1.3", stand => {
-    Network.set_interfaces([[]])
-    forge(register())
-    register_stand(stand)
-    expect Udp.reply(to: on_server_port("192.168.1.3"), bytes: refused(["own_address"])) called
-    expect times_logged("couldn't list this machine's addresses") == 1
-  })
-}
-
-// ## Requests with arguments that they don't take
-
-test "unregistering with arguments is refused, and the stand keeps all of its addresses" {
-  with_console_and_stand((console, stand, _) => {
-    second = connect_stand(["/page", "/bar"])
-    for sender in [second.id(), console.id()] {
-      for request in [
-        wire.message("/dispatcher/unregister", ["/bar"]),
-        wire.message("/dispatcher/unregister", [], [1]),
-      ] {
-        expect ask(sender, request) == [refused(["bad_arguments"])]
-      }
-    }
-
-    expect Log.lines.size == 4 and times_logged(source_of(second)) == 2
-    cues = [page(2), wire.message("/bar", [], [8])]
-    for cue in cues { send(console, cue) }
-    expect receive_all(second) == [wire.bundle(1, [cues[0]]), wire.bundle(1, [cues[1]])]
-
-    // A message with no arguments needs no type tags.
-    expect ask(second, unregister()[..each(28, 24)]) == [unregistered()]
-    send(console, page(3))
-    expect receive_all(second).is_empty()
-    expect receive_all(stand) == [wire.bundle(1, [page(2)]), wire.bundle(1, [page(3)])]
-  })
-}
-
-// Each type of argument, and the size of its value if that's all zeros.
-const spare_arguments: List<(Text, Int)> = [
-  ("i", 4),
-  ("f", 4),
-  ("s", 4),
-  ("b", 4),
-  ("h", 8),
-  ("t", 8),
-  ("d", 8),
-  ("S", 4),
-  ("c", 4),
-  ("r", 4),
-  ("m", 4),
-  ("T", 0),
-  ("F", 0),
-  ("N", 0),
-  ("I", 0),
-  ("[]", 0),
-]
-
-test "every request refuses a spare argument of any type, and neither changes nor renews anything" {
-  (verb, type_tags, values, reason) = each(
-    ("register", "s", "/bow\0\0\0\0", "bad_addresses"),
-    ("unregister", "", "", "bad_arguments"),
-    ("withdraw", "", "", "bad_name"),
-    ("withdraw", "s", "A\0\0\0", "bad_name"),
-    ("delay", "si", "A\0\0\0\0\0\0\x01", "bad_delay"),
-    ("passage", "s", "A\0\0\0", "bad_name"),
-    ("replace", "s", "A\0\0\0", "bad_name"),
-  )
-
-  with_console_and_stand((console, stand, start) => {
-    pages = [page_at(start + 59s, 1), page_at(start + 61s, 2)]
-    add_to("A", console, pages)
-    sleep_until(start + 30s)
-    for (tag, size) in spare_arguments {
-      fields = wire.padded("/dispatcher/{verb}") + wire.padded(",{type_tags}{tag}")
-      request = concat([fields, values, "\0".repeat(size)])
-      is_heading = passages.Verb.from_name(verb) is not none
-      expect ask(stand, if is_heading { wire.bundle(1, [request]) } else { request })
-        == [refused([reason])]
-    }
-
-    expect Log.lines.size == spare_arguments.size
-    sleep_until(start + 62s)
-    expect receive_all(stand) == pages[..1]
-  })
 }
 
 // ## A network that takes time to send

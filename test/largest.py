@@ -1,5 +1,8 @@
 #!/usr/bin/env python3
-"""Runs the built server on real sockets and a real clock, at each of its limits."""
+"""Runs the built server on real sockets and a real clock, at each of its limits.
+
+Every function whose name begins with test_ is run, in order.
+"""
 import contextlib
 import errno
 import os
@@ -14,14 +17,29 @@ import time
 SERVER = ("127.0.0.1", int(os.environ["PORT"]))
 IMMEDIATELY = 1
 EPOCH_NS = 2_208_988_800 * 10**9
+SCHEDULE_BYTES = 16 << 20  # A cue counts for its size as a bundle.
+MOST_HEADED_MESSAGES = 5449  # of the form "/a", in a packet whose heading has the longest name
 
 
-def padded(text):
-    return text.encode() + b"\0" * (4 - len(text) % 4)
+def field(value):
+    if isinstance(value, int):
+        return struct.pack(">i", value)
+    text = value.encode()
+    return text + b"\0" * (4 - len(text) % 4)
 
 
-def message(address, *strings):
-    return b"".join(map(padded, [address, "," + "s" * len(strings), *strings]))
+def message(address, *arguments):
+    """Each argument is a string or an integer."""
+    type_tags = "," + "".join("i" if isinstance(each, int) else "s" for each in arguments)
+    return b"".join(map(field, [address, type_tags, *arguments]))
+
+
+def done(*arguments):
+    return message("/dispatcher/done", *arguments)
+
+
+def refused(*arguments):
+    return message("/dispatcher/refused", *arguments)
 
 
 def bundle(tag, elements):
@@ -33,6 +51,13 @@ def tag_in(seconds):
     return ((time.time_ns() + EPOCH_NS + int(seconds * 1e9)) << 32) // 10**9
 
 
+def cues_that_fill_the_bytes(note, most_in_a_cue):
+    """Returns each cue's messages. The last cue takes what the others leave of the schedule."""
+    full_cues, room = divmod(SCHEDULE_BYTES, len(bundle(IMMEDIATELY, [note] * most_in_a_cue)))
+    header_size, element_size = len(bundle(IMMEDIATELY, [])), 4 + len(note)
+    return [[note] * most_in_a_cue] * full_cues + [[note] * ((room - header_size) // element_size)]
+
+
 def client():
     sock = socket.socket(socket.AF_INET, socket.SOCK_DGRAM)
     sock.settimeout(30)
@@ -40,21 +65,26 @@ def client():
     return sock
 
 
-def ask(sock, verb, *strings):
-    sock.send(message("/dispatcher/" + verb, *strings))
+def ask(sock, verb, *arguments):
+    sock.send(message("/dispatcher/" + verb, *arguments))
     return sock.recv(65536)
+
+
+def send_headed(console, verb, name, tag, elements):
+    console.send(bundle(tag, [message("/dispatcher/" + verb, name), *elements]))
+    return console.recv(65536)
 
 
 def display(*addresses):
     sock = client()
-    assert ask(sock, "register", *addresses) == message("/dispatcher/done", "register")
+    assert ask(sock, "register", *addresses) == done("register")
     return sock
 
 
 def send(console, packet):
     """Returns once the server has handled the packet, so that its buffer never overflows."""
     console.send(packet)
-    assert ask(console, "unregister") == message("/dispatcher/done", "unregister")
+    assert ask(console, "unregister") == done("unregister")
 
 
 def logged(text):
@@ -96,29 +126,28 @@ def lost():
         return sum(map(int, re.findall(r"lost (\d+) datagrams", log.read())))
 
 
-def cues_are_on_time():
+def test_cues_are_on_time():
     with server() as console:
         stand = display("/page")
         tags = [tag_in(1 + i * 0.0103) for i in range(100)]
         for tag in reversed(tags):
             send(console, bundle(tag, [message("/page")]))
-        delays = []
+        ms_late = []
         for tag in tags:
             assert stand.recv(65536) == bundle(tag, [message("/page")])
-            delays.append((tag_in(0) - tag) / 2**32 * 1000)
-    delays.sort()
-    print("ms late: least %.2f, median %.2f, most %.2f" % (delays[0], delays[50], delays[-1]))
-    assert delays[0] >= 0 and delays[50] < 50
+            ms_late.append((tag_in(0) - tag) / 2**32 * 1000)
+    ms_late.sort()
+    print("ms late: least %.2f, median %.2f, most %.2f" % (ms_late[0], ms_late[50], ms_late[-1]))
+    assert ms_late[0] >= 0 and ms_late[50] < 50
 
 
-def every_display_gets_the_largest_packets():
+def test_every_display_gets_the_largest_packets():
     with server() as console:
         stands = [
             display("/page", *[("/%d-%d" % (n, i)).ljust(120, "a") for i in range(15)])
             for n in range(256)
         ]
-        refusal = message("/dispatcher/refused", "too_many_displays")
-        assert ask(client(), "register", "/page") == refusal
+        assert ask(client(), "register", "/page") == refused("too_many_displays")
 
         longest = message("/page", "x" * 65471)
         for name, messages, wanted in [
@@ -138,7 +167,7 @@ def every_display_gets_the_largest_packets():
     assert logged("wouldn't fit in a datagram") == 1
 
 
-def a_server_that_is_behind_reads_the_largest_cue():
+def test_a_server_that_is_behind_reads_the_largest_cue():
     with server() as console:
         others = [display("/beat") for _ in range(255)]
         stand = display("/violin/page")
@@ -157,11 +186,11 @@ def a_server_that_is_behind_reads_the_largest_cue():
         assert logged("refused") == logged("/violin/page") == lost() == 0
 
 
-def a_full_schedule_refuses_only_what_would_wait():
+def test_a_full_schedule_refuses_only_what_would_wait():
     page = message("/page")
     most_cues = [[bundle(tag_in(3600 - n - i / 1000), [page]) for i in range(1000)]
                  for n in range(10)]
-    most_bytes = [[message("/a")] * 5457] * 256 + [[message("/a")] * 766]
+    most_bytes = cues_that_fill_the_bytes(message("/a"), 5457)  # A packet has room for no more.
     for packets, count in [(most_cues, 10_000), (most_bytes, 257)]:
         with server() as console:
             stand = display("/page")
@@ -175,7 +204,7 @@ def a_full_schedule_refuses_only_what_would_wait():
         assert logged("cues still waiting: %d\n" % count) == 1
 
 
-def a_wrong_date_does_not_fill_the_schedule():
+def test_a_wrong_date_does_not_fill_the_schedule():
     page = message("/page")
     year = 365 * 24 * 3600
     with server() as console:
@@ -192,24 +221,12 @@ def a_wrong_date_does_not_fill_the_schedule():
     assert logged("cues still waiting: 0\n") == 1
 
 
-def done(*arguments):
-    strings = [each for each in arguments if isinstance(each, str)]
-    counts = arguments[len(strings):]
-    fields = ["/dispatcher/done", "," + "s" * len(strings) + "i" * len(counts), *strings]
-    return b"".join(map(padded, fields)) + struct.pack(">%di" % len(counts), *counts)
-
-
-def send_headed(console, verb, name, tag, elements):
-    console.send(bundle(tag, [message("/dispatcher/" + verb, name), *elements]))
-    return console.recv(65536)
-
-
-def a_full_schedule_is_withdrawn_or_replaced():
+def test_a_full_schedule_is_withdrawn_or_replaced():
     name, note = "n" * 64, message("/a")
-    # With its heading, a packet has room for 2,043 cues or 5,449 messages.
+    # With its heading, a packet has room for 2,043 cues.
     cues = [bundle(tag_in(3600 + i), [note]) for i in range(2043)]
     most_cues = [(cues, 2043)] * 4 + [(cues[:1828], 1828)]
-    most_bytes = [([note] * 5449, 1)] * 256 + [([note] * 2814, 1)]
+    most_bytes = [(cue, 1) for cue in cues_that_fill_the_bytes(note, MOST_HEADED_MESSAGES)]
     for packets in most_cues, most_bytes:
         total = sum(count for _, count in packets)
         with server() as console:
@@ -224,8 +241,7 @@ def a_full_schedule_is_withdrawn_or_replaced():
                 for elements, count in packets:
                     accepted = done("passage", name, count, 0)
                     assert send_headed(console, "passage", name, tag, elements) == accepted
-                refusal = message("/dispatcher/refused", "schedule_full", "B")
-                assert send_headed(console, "replace", "B", tag, [note]) == refusal
+                assert send_headed(console, "replace", "B", tag, [note]) == refused("schedule_full", "B")
                 start = time.monotonic()
                 assert take_back() == reply
                 print("taking back %d cues: %.3f s" % (total, time.monotonic() - start))
@@ -233,17 +249,12 @@ def a_full_schedule_is_withdrawn_or_replaced():
         assert logged("cues still waiting: %d\n" % len(cues)) == 1
 
 
-def delay(console, name, ms):
-    console.send(b"".join(map(padded, ["/dispatcher/delay", ",si", name])) + struct.pack(">i", ms))
-    return console.recv(65536)
-
-
-def a_full_schedule_is_delayed():
+def test_a_full_schedule_is_delayed():
     name, other, note = "n" * 64, "n" * 63 + "o", message("/a")
     cues = [bundle(tag_in(3600 + i), [note]) for i in range(2000)]
     most_cues = [(name, cues, 2000)] * 5
     interleaved = [(name, cues[:1000], 1000), (other, cues[:1000], 1000)] * 5
-    most_bytes = [(name, [note] * 5449, 1)] * 256 + [(name, [note] * 2814, 1)]
+    most_bytes = [(name, cue, 1) for cue in cues_that_fill_the_bytes(note, MOST_HEADED_MESSAGES)]
     for packets in most_cues, interleaved, most_bytes:
         total = sum(count for _, _, count in packets)
         moved = sum(count for passage, _, count in packets if passage == name)
@@ -254,39 +265,37 @@ def a_full_schedule_is_delayed():
                 assert send_headed(console, "passage", passage, tag, elements) == accepted
             start = time.monotonic()
             for _ in range(100):
-                assert delay(console, name, 1500) == done("delay", name, moved)
+                assert ask(console, "delay", name, 1500) == done("delay", name, moved)
             each = (time.monotonic() - start) * 10
             print("delaying %d cues of %d: %.2f ms" % (moved, total, each))
-            too_far = message("/dispatcher/refused", "too_far_ahead")
-            assert delay(console, name, 2**31 - 1) == too_far
-            full = message("/dispatcher/refused", "schedule_full", "B")
-            assert send_headed(console, "passage", "B", tag, [note]) == full
+            assert ask(console, "delay", name, 2**31 - 1) == refused("too_far_ahead")
+            assert send_headed(console, "passage", "B", tag, [note]) == refused("schedule_full", "B")
         assert logged("delayed %d cues" % moved) == logged("delayed") == 100
         assert logged("cues still waiting: %d\n" % total) == 1
 
 
-def a_delayed_cue_is_on_time():
+def test_a_delayed_cue_is_on_time():
     page = message("/page")
     with server() as console:
         stand = display("/page")
         tag = tag_in(2)
         assert send_headed(console, "passage", "A", tag, [page]) == done("passage", "A", 1, 0)
-        assert delay(console, "A", 500) == done("delay", "A", 1)
+        assert ask(console, "delay", "A", 500) == done("delay", "A", 1)
         assert stand.recv(65536) == bundle(tag + 2**31, [page])
         assert tag_in(0) >= tag + 2**31
     assert logged("cues still waiting: 0\n") == 1
 
 
-def a_burst_that_fits_the_buffer_all_arrives():
+def test_a_burst_that_fits_the_buffer_all_arrives():
     # The stand asks for the same buffer as the server. Linux reports twice what it allows, so this
     # is 8,192 cues if net.core.rmem_max is 4 MiB, and 416 if it's 212,992.
     stand = client()
     stand.setsockopt(socket.SOL_SOCKET, socket.SO_RCVBUF, 4 << 20)
     count = stand.getsockopt(socket.SOL_SOCKET, socket.SO_RCVBUF) // 1024
-    for delay in [-1, 1]:
+    for seconds_ahead in [-1, 1]:
         with running_server() as process:
-            assert ask(stand, "register", "/page") == message("/dispatcher/done", "register")
-            tag = tag_in(delay)
+            assert ask(stand, "register", "/page") == done("register")
+            tag = tag_in(seconds_ahead)
             burst = [bundle(tag, [message("/page", str(i))]) for i in range(count)]
             console = client()
             with paused(process):
@@ -297,7 +306,7 @@ def a_burst_that_fits_the_buffer_all_arrives():
     print("a burst of %d: none lost" % count)
 
 
-def the_log_counts_what_a_burst_loses():
+def test_the_log_counts_what_a_burst_loses():
     # Each cue that's read is logged, since no display wants it.
     sent = 30_000
     with running_server() as process:
@@ -313,7 +322,7 @@ def the_log_counts_what_a_burst_loses():
     assert lost() > 0 and logged("begins with /page") + lost() == sent
 
 
-def damaged_packets_do_no_harm():
+def test_damaged_packets_do_no_harm():
     rng = random.Random(1)
     sample = bundle(5, [message("/{a,b}[c-e]*", "x"), bundle(6, [message("/page", "1", "2")])])
     deepest = message("/a")
@@ -334,7 +343,7 @@ def damaged_packets_do_no_harm():
     assert logged("nested too deeply") == 1
 
 
-def every_display_echoes_the_largest_cue():
+def test_every_display_echoes_the_largest_cue():
     with server() as console:
         stands = [display("/page") for _ in range(256)]
         largest = bundle(IMMEDIATELY, [message("/page", "x" * 65471)])
@@ -343,15 +352,14 @@ def every_display_echoes_the_largest_cue():
             assert stand.recv(65536) == largest
             stand.send(largest)
             # A repeat would come before this reply.
-            assert ask(stand, "unregister", "x" * 65475) == message(
-                "/dispatcher/refused", "bad_arguments")
+            assert ask(stand, "unregister", "x" * 65475) == refused("bad_arguments")
         send(console, message("/page"))
         for stand in stands:
             assert stand.recv(65536) == bundle(IMMEDIATELY, [message("/page")])
     assert logged("registered display") == logged("refused to unregister") == 256
 
 
-def the_most_overdue_cues_get_one_line():
+def test_the_most_overdue_cues_get_one_line():
     with server() as console:
         display("/page")
         cues = [bundle(tag_in(i - 3600), [message("/a")]) for i in range(2046)]
@@ -359,7 +367,7 @@ def the_most_overdue_cues_get_one_line():
     assert logged("begins with /a") == len(cues) and logged("overdue") == 1
 
 
-def no_other_program_can_share_the_port():
+def test_no_other_program_can_share_the_port():
     reuse_port, reuse_address = socket.SO_REUSEPORT, socket.SO_REUSEADDR
     # The second server starts as soon as the first has stopped.
     for _ in range(2):
@@ -382,17 +390,7 @@ def no_other_program_can_share_the_port():
                 assert stand.recv(65536) == bundle(IMMEDIATELY, [page])
 
 
-cues_are_on_time()
-every_display_gets_the_largest_packets()
-a_server_that_is_behind_reads_the_largest_cue()
-a_full_schedule_refuses_only_what_would_wait()
-a_wrong_date_does_not_fill_the_schedule()
-a_full_schedule_is_withdrawn_or_replaced()
-a_full_schedule_is_delayed()
-a_delayed_cue_is_on_time()
-a_burst_that_fits_the_buffer_all_arrives()
-the_log_counts_what_a_burst_loses()
-damaged_packets_do_no_harm()
-every_display_echoes_the_largest_cue()
-the_most_overdue_cues_get_one_line()
-no_other_program_can_share_the_port()
+if __name__ == "__main__":
+    for test in [value for name, value in globals().items() if name.startswith("test_")]:
+        print(test.__name__, flush=True)
+        test()

@@ -390,6 +390,24 @@ def test_no_other_program_can_share_the_port():
                 assert stand.recv(65536) == bundle(IMMEDIATELY, [page])
 
 
+def test_a_server_that_cannot_start_gives_its_exit_code():
+    def start(*options):
+        return subprocess.run([os.environ["PROGRAM"], *options], capture_output=True, timeout=30)
+
+    with server() as console:
+        stand = display("/violin/page")
+        for options in [], ["--listen", "nonsense"]:
+            ended = start(*options)
+            assert ended.returncode == 2 and b"--listen" in ended.stderr
+        ended = start("--listen", "%s:%d" % SERVER)
+        assert ended.returncode == 1 and b"listening" not in ended.stdout + ended.stderr
+        page = message("/violin/page", 1)
+        send(console, page)
+        assert stand.recv(65536) == bundle(IMMEDIATELY, [page])
+        # A repeat would come before this reply.
+        assert ask(stand, "unregister") == done("unregister")
+
+
 if __name__ == "__main__":
     for test in [value for name, value in globals().items() if name.startswith("test_")]:
         print(test.__name__, flush=True)

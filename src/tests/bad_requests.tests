@@ -5,10 +5,10 @@ import system { FakeLog }
 import ../passages
 import ../wire
 import ./harness {
-  add_to, ask, connect_stand, receive_all, send, sleep_until, source_of, times_logged,
+  add_to, ask, connect, connect_stand, receive_all, send, sleep_until, source_of, times_logged,
   with_console_and_stand,
 }
-import ./protocol { page, page_at, refused, unregister, unregistered }
+import ./protocol { page, page_at, refused, register, unregister, unregistered }
 
 with fake_net, Clock = FakeClock.new(), Log = FakeLog.new()
 
@@ -83,5 +83,26 @@ test "every request refuses a spare argument of any type, and neither changes no
     expect Log.lines.size == spare_arguments.size
     sleep_until(start + 62s)
     expect receive_all(stand) == pages[..1]
+  })
+}
+
+test "a registration is refused for a bad address, then for too many, and then for a full table" {
+  with_console_and_stand((_, stand, _) => {
+    _others = List.filled_by(255, _ => connect_stand(["/x"]))
+    newcomer = connect()
+    texts = List.filled_by(17, i => "/part{i}")
+    parts = texts.map(text => text[..])
+    for i, (request, reason, words) in [
+      (register(parts + ["/violin/*"]), "bad_addresses", "must be OSC addresses"),
+      (register(parts), "too_many_addresses", "too many addresses"),
+      (register(parts[..1]), "too_many_displays", "too many displays"),
+    ] {
+      expect ask(newcomer, request) == [refused([reason])]
+      expect Log.lines.size == i + 1 and Log.lines[i].contains(words)
+    }
+
+    expect times_logged("refused to register {source_of(newcomer)}: ") == 3
+    send(newcomer, page(1))
+    expect receive_all(stand) == [wire.bundle(1, [page(1)])]
   })
 }

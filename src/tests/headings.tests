@@ -4,9 +4,10 @@ import fake_net
 import system { FakeLog }
 import ../wire
 import ./harness {
-  ask, logged_only, receive_all, receive_the_rest, times_logged, with_console_and_stand,
+  ask, expect_at, logged_only, receive_all, receive_the_rest, send, times_logged,
+  with_console_and_stand,
 }
-import ./protocol { done, headed, heading, page, page_at, refused, register }
+import ./protocol { done, headed, heading, page, page_at, refused, register, withdrew }
 
 with fake_net, Clock = FakeClock.new(), Log = FakeLog.new()
 
@@ -59,5 +60,34 @@ test "only the first element of the outermost bundle is a heading" {
 
     expect ask(console, packet).is_empty() and receive_all(stand).is_empty()
     expect logged_only("refused")
+  })
+}
+
+test "a heading's reply follows the cues that go out at once" {
+  with_console_and_stand((_, stand, start) => {
+    (later, past) = (page_at(start + 1s, 3), page_at(start - 500ms, 2))
+    send(stand, headed("passage", "A", [later, past, page(1)]))
+    expect_at(stand, start, [wire.bundle(1, [page(1)]), past, done("passage", "A", 3, 0)])
+    expect_at(stand, start + 1s, [later])
+    expect receive_the_rest(stand).is_empty() and Log.lines.is_empty()
+  })
+}
+
+test "names that aren't UTF-8 are told apart by their bytes, though the log shows them alike" {
+  with_console_and_stand((console, stand, start) => {
+    names: List<[u8; 4]> = [[0xff, 0, 0, 0], [0xfe, 0, 0, 0]]
+    for i, name in names {
+      named = concat(["/dispatcher/passage\0,s\0\0", name])
+      expect ask(console, wire.bundle(1, [named, page_at(start + 1s, i + 1)])) == [
+        concat(["/dispatcher/done\0\0\0\0,ssii\0\0\0passage\0", name, [0, 0, 0, 1, 0, 0, 0, 0]]),
+      ]
+    }
+
+    expect ask(console, concat(["/dispatcher/withdraw\0\0\0\0,s\0\0", names[0]])) == [withdrew(1)]
+    expect ask(console, concat(["/dispatcher/delay\0\0\0,si\0", names[1], u32(500).be_bytes()]))
+      == [concat(["/dispatcher/done\0\0\0\0,ssi\0\0\0\0delay\0\0\0", names[1], [0, 0, 0, 1]])]
+    expect_at(stand, start + 1.5s, [page_at(start + 1.5s, 2)])
+    expect receive_the_rest(stand).is_empty()
+    expect Log.lines.size == 2 and times_logged("passage \"\u{fffd}\"") == 2
   })
 }

@@ -8,8 +8,8 @@ import system { FakeLog }
 import tasks
 import ../wire
 import ./harness {
-  connect_stand, expect_without_repeat, forger_port, receive_all, register_stand, send_as_console,
-  sleep_until, times_logged, with_server,
+  connect_stand, expect_without_repeat, forger_port, receive_all, receive_the_rest, register_stand,
+  send_as_console, sleep_until, times_logged, with_server,
 }
 import ./protocol { page, page_at, refused, register, registered, unregister }
 
@@ -144,5 +144,18 @@ test "if the machine's addresses can't be listed, only a stand on another port m
     register_stand(stand)
     expect Udp.reply(to: on_server_port("192.168.1.3"), bytes: refused(["own_address"])) called
     expect times_logged("couldn't list this machine's addresses") == 1
+  })
+}
+
+test "a registration's sender is checked before its addresses are read" {
+  with_forger("127.0.0.1", "127.0.0.1", stand => {
+    forge(wire.message("/dispatcher/register", [], [1]))
+    expect receive_the_rest(stand).is_empty()
+    expect Udp.reply(to: on_server_port("127.0.0.1"), bytes: refused(["own_address"])) called
+    expect Udp.reply.calls.size == 2  // The first was the reply to the stand's registration.
+    expect Log.lines == [
+      `refused to register "127.0.0.1:9000": its cues may come back to the server itself`,
+      `refused a packet from "127.0.0.1:9000": it isn't a request that the server knows`,
+    ]
   })
 }

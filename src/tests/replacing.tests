@@ -89,3 +89,15 @@ test "an old cue that's due as its replacement is read goes out first, and isn't
     expect receive_the_rest(stand) == [stale[0], wire.bundle(1, [page(7)])]
   })
 }
+
+test "a replacement that's unwanted and overdue is logged as each, and then as a withdrawal" {
+  with_console_and_stand((console, stand, start) => {
+    add_to("A", console, [page_at(start + 1s, 1)])
+    pedal = wire.bundle(wire.tag_at(start - 5s), [wire.message("/harp/pedal")])
+    expect ask(console, headed("replace", "A", [pedal])) == [done("replace", "A", 1, 1)]
+    expect receive_the_rest(stand).is_empty() and Log.lines.size == 3
+    for i, words in ["no display is registered", "overdue", "withdrew 1 cue from passage A"] {
+      expect Log.lines[i].contains(words)
+    }
+  })
+}

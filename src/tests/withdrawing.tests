@@ -4,8 +4,9 @@ import fake_net
 import system { FakeLog }
 import ../wire
 import ./harness {
-  add_to, ask, connect, connect_stand, logged_only, receive_all, receive_the_rest, send, set_clock,
-  set_clock_and_expect, sleep_until, source_of, times_logged, with_console_and_stand, with_server,
+  add_to, ask, connect, connect_stand, expect_at, logged_only, receive_all, receive_the_rest,
+  register_stand, send, set_clock, set_clock_and_expect, sleep_until, source_of, times_logged,
+  with_console_and_stand, with_server,
 }
 import ./protocol { done, headed, heading, page, page_at, refused, withdraw, withdrew }
 
@@ -115,5 +116,17 @@ test "whenever a withdrawal comes, each cue reaches every stand, or none and is 
     expect sent == pages[..sent.size] and sent.size >= times.count(time => time <= start + delay)
     for stand in stands[1..] { expect receive_all(stand) == sent }
     expect receive_all(console) == [withdrew(8 - sent.size)]
+  })
+}
+
+test "a pattern that would match a withdrawal's address is just a cue" {
+  with_console_and_stand((console, stand, start) => {
+    register_stand(stand, ["/page", "/violin/page"])
+    second = connect_stand(["/violin/withdraw"])
+    add_to("A", console, [page_at(start + 1s, 1)])
+    cue = wire.message("/*/withdraw", ["A"])
+    expect ask(console, cue).is_empty() and receive_all(second) == [wire.bundle(1, [cue])]
+    expect_at(stand, start + 1s, [page_at(start + 1s, 1)])
+    expect receive_the_rest(stand).is_empty() and Log.lines.is_empty()
   })
 }

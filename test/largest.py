@@ -241,7 +241,8 @@ def test_a_full_schedule_is_withdrawn_or_replaced():
                 for elements, count in packets:
                     accepted = done("passage", name, count, 0)
                     assert send_headed(console, "passage", name, tag, elements) == accepted
-                assert send_headed(console, "replace", "B", tag, [note]) == refused("schedule_full", "B")
+                refusal = send_headed(console, "replace", "B", tag, [note])
+                assert refusal == refused("schedule_full", "B")
                 start = time.monotonic()
                 assert take_back() == reply
                 print("taking back %d cues: %.3f s" % (total, time.monotonic() - start))
@@ -269,7 +270,8 @@ def test_a_full_schedule_is_delayed():
             each = (time.monotonic() - start) * 10
             print("delaying %d cues of %d: %.2f ms" % (moved, total, each))
             assert ask(console, "delay", name, 2**31 - 1) == refused("too_far_ahead")
-            assert send_headed(console, "passage", "B", tag, [note]) == refused("schedule_full", "B")
+            refusal = send_headed(console, "passage", "B", tag, [note])
+            assert refusal == refused("schedule_full", "B")
         assert logged("delayed %d cues" % moved) == logged("delayed") == 100
         assert logged("cues still waiting: %d\n" % total) == 1
 

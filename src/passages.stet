@@ -1,6 +1,6 @@
 // The messages by which a console names a passage of cues, takes one back or delays one, and the
 // replies that it gets.
-import ./osc/message { Message }
+import ./osc/message { Argument, Message }
 import ./osc/packet { Packet }
 import ./osc/time_tag { Milliseconds }
 
@@ -29,7 +29,8 @@ pub fn remove_heading(edit packet: Packet) -> Heading? fails BadName {
   claim if succeeds { is_made_of(old packet, result, packet) }
   claim if old packet is :bundle(_, elements)
       and elements.first() is some(:message(first))
-      and has_good_name(first) {
+      and first.arguments() returns some([only])
+      and is_good_name(only) {
     succeeds
   }
 
@@ -48,11 +49,14 @@ pub type Withdrawal = everything | passage(Name)
 // Returns none unless the message asks for a withdrawal.
 pub fn withdrawal_in(request: Message) -> Withdrawal? fails BadName {
   claim (fails or result is not none) == (request.address.text == "/dispatcher/withdraw")
-  claim if has_good_name(request) or request.strings() returns some([]) { succeeds }
+  claim if request.arguments() returns some([only]) and is_good_name(only) { succeeds }
+  claim if request.arguments() returns some([]) { succeeds }
 
   // Arguments that aren't a name are never taken to mean everything.
-  claim if succeeds and result is some(:everything) { request.strings() returns some([]) }
-  claim if succeeds and result is some(:passage(name)) { gives_name(request, name) }
+  claim if succeeds and result is some(:everything) { request.arguments() returns some([]) }
+  claim if succeeds and result is some(:passage(name)) {
+    request.arguments() returns some([only]) and spells(only, name)
+  }
 
   if request.address.text != "/dispatcher/withdraw" { return none }
   if name_in(request) is some(name) { :passage(name) } else { :everything }
@@ -60,11 +64,16 @@ pub fn withdrawal_in(request: Message) -> Withdrawal? fails BadName {
 
 // Returns the name that's the message's only argument, or none if it has no arguments.
 fn name_in(request: Message) -> Name? fails BadName {
-  match request.strings() catch _ { fail BadName {} } {
+  match request.arguments() catch _ { fail BadName {} } {
     some([]) => none
-    some([only]) => Frozen.of(NameBytes.of(only) else fail BadName {})
+    some([only]) => read_name(only) else fail BadName {}
     else => fail BadName {}
   }
+}
+
+fn read_name(argument: Argument) -> Name? {
+  :string(bytes) = argument else return none
+  Frozen.of(try NameBytes.of(bytes))
 }
 
 pub data Delay { name: Name, ms: Milliseconds }
@@ -74,23 +83,21 @@ pub data BadDelay {}
 // Returns none unless the message asks for a delay.
 pub fn delay_in(request: Message) -> Delay? fails BadDelay {
   claim (fails or result is not none) == (request.address.text == "/dispatcher/delay")
-  claim if request.arguments() returns some([:string(name), :int(ms)])
-      and 1 <= name.size <= 64
-      and ms >= 1 {
+  claim if request.arguments() returns some([name, :int(ms)]) and is_good_name(name) and ms >= 1 {
     succeeds
   }
 
   claim if succeeds and result is some(delay) {
-    request.arguments() returns some([:string(name), :int(ms)])
-      and name == delay.name.value
+    request.arguments() returns some([name, :int(ms)])
+      and spells(name, delay.name)
       and ms == delay.ms
   }
 
   if request.address.text != "/dispatcher/delay" { return none }
   arguments = request.arguments() catch _ { fail BadDelay {} }
-  some([:string(name), :int(ms)]) = arguments else fail BadDelay {}
+  some([name, :int(ms)]) = arguments else fail BadDelay {}
   Delay {
-    name: Frozen.of(NameBytes.of(name) else fail BadDelay {}),
+    name: read_name(name) else fail BadDelay {},
     ms: Milliseconds.of(ms) else fail BadDelay {},
   }
 }
@@ -141,12 +148,12 @@ pub spec fn has_heading(packet: Packet) -> Bool {
     and (first.address.text == "/dispatcher/passage" or first.address.text == "/dispatcher/replace")
 }
 
-spec fn has_good_name(request: Message) -> Bool {
-  request.strings() returns some([only]) and 1 <= only.size <= 64
+spec fn is_good_name(argument: Argument) -> Bool {
+  argument is :string(bytes) and 1 <= bytes.size <= 64
 }
 
-spec fn gives_name(request: Message, name: Name) -> Bool {
-  request.strings() returns some([only]) and only == name.value
+spec fn spells(argument: Argument, name: Name) -> Bool {
+  argument is :string(bytes) and bytes == name.value
 }
 
 // The body is all of the packet that was sent, except for its first element if that's a heading.
@@ -155,7 +162,8 @@ pub spec fn is_made_of(sent: Packet, heading: Heading?, body: Packet) -> Bool {
   sent is :bundle(time, elements)
     and elements.first() is some(:message(first))
     and first.address.text.strip_prefix("/dispatcher/") == named.verb.name
-    and gives_name(first, named.name)
+    and first.arguments() returns some([only])
+    and spells(only, named.name)
     and body is :bundle(body_time, rest)
     and body_time == time
     and rest == elements[1..]

@@ -23,7 +23,7 @@ pub fn answer(
   // The displays only change by a registration that's accepted, or by a request to unregister that
   // has no arguments.
   spec is_unregistering =
-    request.address.text == "/dispatcher/unregister" and request.strings() returns some([])
+    request.address.text == "/dispatcher/unregister" and request.arguments() returns some([])
   claim identical(displays, old displays) or Displays.register returned _ or is_unregistering
   claim if is_unregistering { not displays.by_peer.has(peer) }
 
@@ -39,7 +39,7 @@ pub fn answer(
       return refuse(verb, peer, refusal)
     }
     "unregister" => {
-      if request.strings() is not some([]) { return refuse(verb, peer, :bad_arguments) }
+      if request.arguments() is not some([]) { return refuse(verb, peer, :bad_arguments) }
       displays.unregister(peer)
     }
     else => fail UnknownRequest {}
@@ -55,8 +55,9 @@ fn refuse(verb: Str, peer: net.Peer, refusal: Refusal) -> List<u8> {
 }
 
 fn addresses_in(request: Message) -> List<Address> {
-  strings = request.strings() else fail Refusal.bad_addresses
-  strings.map(string => {
+  arguments = request.arguments() else fail Refusal.bad_addresses
+  arguments.map(argument => {
+    :string(string) = argument else fail Refusal.bad_addresses
     wanted = address.read(string) else fail Refusal.bad_addresses
     if is_request(wanted.text) { fail Refusal.bad_addresses }
     wanted

@@ -33,18 +33,6 @@ pub fn read(bytes: [u8]) -> Message fails Malformed {
   Message { address, bytes }
 }
 
-// Returns the arguments, or none unless they are all strings.
-pub fn Message.strings(self) -> List<List<u8>>? fails Malformed {
-  var input = cursor.new(@bytes), strings = List<List<u8>>()
-  _ = read_string(edit input)
-  for tag in read_type_tags(edit input) {
-    if tag != 's' { return none }
-    strings.push(read_string(edit input))
-  }
-
-  strings
-}
-
 // Returns the arguments, or none unless they are all strings and integers.
 pub fn Message.arguments(self) -> List<Argument>? fails Malformed {
   var input = cursor.new(@bytes), arguments = List<Argument>()

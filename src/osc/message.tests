@@ -40,7 +40,7 @@ test "each type of fixed size is accepted at that size alone" {
 }
 
 test "a message with no arguments may leave out its type tags" {
-  expect read(each("/go\0", "/go\0,\0\0\0")).strings() == some([])
+  expect read(each("/go\0", "/go\0,\0\0\0")).arguments() == some([])
 }
 
 test "a malformed message is refused with its reason" {
@@ -58,8 +58,8 @@ test "a malformed message is refused with its reason" {
 
 test "strings are written and read back" {
   expect write("/a", [:string("four")]) == "/a\0\0,s\0\0four\0\0\0\0".bytes
-  expect read("/a\0\0,ss\0one\0\0\0\0\0").strings() == some([copy "one".bytes, []])
-  expect read("/a\0\0,sT\0one\0").strings() is none
+  expect read("/a\0\0,ss\0one\0\0\0\0\0").arguments() == some([:string("one"), :string("")])
+  expect read("/a\0\0,sT\0one\0").arguments() is none
 }
 
 test "integers are written beside strings, as in OSC 1.0's example" {

@@ -12,23 +12,6 @@ pub data Cue { time: TimeTag, messages: Frozen<List<Message>>, passage: Name? = 
 
 pub fn Cue.size(self) -> i128 { packet.bundle_size(@messages) }
 
-// A cue that's later than this suggests that the console's clock is slow.
-const usual_lateness = 1s
-
-// Returns the time of the earliest cue that isn't immediate, if that's more than a second overdue.
-pub fn earliest_late(cues: [Cue], now: Moment) -> TimeTag? {
-  claim (result is not none) == any cue in cues { is_late(cue, now) }
-  claim if result is some(earliest) {
-    (any cue in cues { cue.time == earliest and is_late(cue, now) })
-      and every cue in cues { cue.time == immediately or earliest <= cue.time }
-  }
-
-  cues
-    .filter(cue => cue.time != immediately and cue.time.is_before(now - usual_lateness))
-    .map(cue => cue.time)
-    .min()
-}
-
 pub data RunsBackward { enclosing: TimeTag, nested: TimeTag }
 
 // Times are only shown to the microsecond, so it takes the tags to tell two close ones apart.
@@ -83,10 +66,6 @@ fn group_by_time(timed: [TimedMessage], passage: Name?) -> List<Cue> {
 }
 
 // ## What the claims mean
-
-pub spec fn is_late(cue: Cue, now: Moment) -> Bool {
-  u64(cue.time) != 1 and cue.time.is_before(now - 1s)
-}
 
 // Whether some bundle, at any depth, is timed earlier than the bundle that encloses it.
 pub spec fn runs_backward(packet: Packet) -> Bool {

@@ -6,6 +6,7 @@ import ./displays { Displays }
 import ./osc/message { Malformed, Message }
 import ./osc/packet { Packet }
 import ./osc/time_tag { TimeTag }
+import ./overdue { earliest_overdue, is_overdue }
 import ./own_address
 import ./passages { BadDelay, BadName, Delay, Heading, Reply, Withdrawal }
 import ./requests { UnknownRequest, name_of }
@@ -335,10 +336,10 @@ fn Dispatcher.accept(edit self, sender: net.Peer, heading: Heading?, packet: Pac
     }
   }
 
-  // A packet is logged as overdue just if it's accepted with a late cue, and then once.
+  // A packet is logged as overdue just if it's accepted with an overdue cue, and then once.
   claim if not is_request(packet) and cues.split(packet, heading?.name) returns new_cues {
-    log_lateness.calls.size
-      == if succeeds and any cue in new_cues { cues.is_late(cue, now) } { 1 } else { 0 }
+    log_overdue.calls.size
+      == if succeeds and any cue in new_cues { is_overdue(cue, now) } { 1 } else { 0 }
   }
 
   // A withdrawal is carried out as it was asked for.
@@ -387,14 +388,14 @@ fn Dispatcher.accept(edit self, sender: net.Peer, heading: Heading?, packet: Pac
   replaced = passages.replaced_by(heading)
   admitted = @schedule.admit(new_cues, now, replaced)
   @send_cues(admitted.due)
-  if cues.earliest_late(new_cues, now) is some(earliest) { log_lateness(sender, earliest, now) }
+  if earliest_overdue(new_cues, now) is some(earliest) { log_overdue(sender, earliest, now) }
   if replaced is some(name) { log_withdrawal(sender, :passage(name), admitted.withdrawn) }
   if heading is some(named) {
     @reply(sender, :done(named, new_cues.size, admitted.withdrawn))
   }
 }
 
-fn log_lateness(sender: net.Peer, earliest: TimeTag, now: Moment) {
+fn log_overdue(sender: net.Peer, earliest: TimeTag, now: Moment) {
   times: LogLine =
     "its earliest timed cue ({earliest}) is more than 1 second behind the server's clock ({now})"
   Log.line("accepted an overdue packet from {name_of(sender)}: {times}")

@@ -23,7 +23,7 @@ pub fn TimeTag.is_due(self, now: Moment) -> Bool {
   @moment() <= now
 }
 
-// Compares the two times exactly, with no rounding.
+// Whether the tag is strictly earlier than `time`, with no rounding. A tie is false.
 pub fn TimeTag.is_before(self, time: Moment) -> Bool {
   // It agrees with when a tag is due, to the clock's microsecond.
   claim if result { @has_come(time) }
@@ -45,9 +45,10 @@ pub fn TimeTag.later_by(self, ms: Milliseconds) -> TimeTag? {
   TimeTag(try u64(self).checked_add(u64((ms * units_per_second).ceil_div(1000))))
 }
 
-// Compares the two times exactly, with no rounding. 1900 to 1969 had 17 leap days.
+// What the claims mean by due: the tag is no later than `now`, with no rounding. A tie is true,
+// unlike in `is_before`.
 pub spec fn TimeTag.has_come(self, now: Moment) -> Bool {
-  micros_since_1900 = now.micros() + (70 * 365 + 17) * 86_400 * 1_000_000
+  micros_since_1900 = now.micros() + (70 * 365 + 17) * 86_400 * 1_000_000  // with 17 leap days
   Int(u64(self)) * 1_000_000 <= micros_since_1900 * 4_294_967_296
 }
 

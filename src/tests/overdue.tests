@@ -52,7 +52,7 @@ fn Timing.tag(self, now: Moment) -> u64 {
   }
 }
 
-fn check_lateness(timings: [Timing], has_heading: Bool, is_refused: Bool) {
+fn check_overdue_packet(timings: [Timing], has_heading: Bool, is_refused: Bool) {
   with_console_and_stand((console, stand, start) => {
     tags = timings.map(timing => timing.tag(start))
     var elements = tags.map(tag => wire.bundle(tag, [page(1)]))
@@ -80,9 +80,13 @@ test "any packet's due cues go out at once, and it's logged just if it's accepte
   has_heading: Bool,
   is_refused: Bool,
 ) {
-  check_lateness(timings, has_heading, is_refused)
+  check_overdue_packet(timings, has_heading, is_refused)
 }
 
 test "a cue exactly a second late isn't logged, and one that's a unit of the tag earlier is" {
-  check_lateness([:immediate, :near(-1, each(-1, 0, 1))], has_heading: false, is_refused: false)
+  check_overdue_packet(
+    [:immediate, :near(-1, each(-1, 0, 1))],
+    has_heading: false,
+    is_refused: false,
+  )
 }

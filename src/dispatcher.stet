@@ -1,15 +1,17 @@
 // The server's loop. One task owns all of the state, and handles one datagram at a time.
+part dispatcher/sending
+
 import net
 import tasks
 import ./cues { Cue, RunsBackward }
 import ./displays { Displays }
+import ./logging { host_and_port, log_delay, log_overdue, log_withdrawal }
 import ./osc/message { Malformed, Message }
 import ./osc/packet { Packet }
-import ./osc/time_tag { TimeTag }
 import ./overdue { earliest_overdue, is_overdue }
 import ./own_address
 import ./passages { BadDelay, BadName, Delay, Heading, Reply, Withdrawal }
-import ./requests { UnknownRequest, name_of }
+import ./requests { UnknownRequest }
 import ./schedule { DelayTooLong, Full, Schedule, TooFarAhead }
 
 // No UDP datagram is larger, so none is dropped without a line in the log.
@@ -207,7 +209,7 @@ fn Dispatcher.drop_silent_displays(edit self, heard_until: MonotonicTime) {
   claim identical(@schedule, old @schedule)
 
   for peer in @displays.remove_expired(heard_until) {
-    Log.line("dropped the display at {name_of(peer)}, which didn't register again in time")
+    Log.line("dropped the display at {host_and_port(peer)}, which didn't register again in time")
   }
 }
 
@@ -278,7 +280,7 @@ fn Dispatcher.receive(edit self, sender: net.Peer, datagram: [u8], now: Moment) 
       Full(_) => "too many cues are waiting"
     }
 
-    Log.line("refused a packet from {name_of(sender)}: {reason}")
+    Log.line("refused a packet from {host_and_port(sender)}: {reason}")
 
     reply: Reply? = match e {
       Malformed(_) | UnknownRequest(_) | FromDisplay(_) => none
@@ -395,12 +397,6 @@ fn Dispatcher.accept(edit self, sender: net.Peer, heading: Heading?, packet: Pac
   }
 }
 
-fn log_overdue(sender: net.Peer, earliest: TimeTag, now: Moment) {
-  times: LogLine =
-    "its earliest timed cue ({earliest}) is more than 1 second behind the server's clock ({now})"
-  Log.line("accepted an overdue packet from {name_of(sender)}: {times}")
-}
-
 fn Dispatcher.withdraw(edit self, sender: net.Peer, withdrawal: Withdrawal) {
   claim @schedule.waiting == schedule.left_after(old @schedule.waiting, withdrawal)
 
@@ -416,15 +412,6 @@ fn Dispatcher.withdraw(edit self, sender: net.Peer, withdrawal: Withdrawal) {
   @reply(sender, :withdrew(count))
 }
 
-fn log_withdrawal(sender: net.Peer, withdrawal: Withdrawal, count: Int) {
-  source: LogLine = match withdrawal {
-    :everything => "the whole schedule"
-    :passage(name) => "passage {name.utf8_lossy()}"
-  }
-
-  Log.line("the console at {name_of(sender)} withdrew {count_of_cues(count)} from {source}")
-}
-
 fn Dispatcher.delay(edit self, sender: net.Peer, delay: Delay, now: Moment) {
   // All that's sent is one reply, which counts exactly the passage's cues.
   claim if succeeds {
@@ -438,20 +425,8 @@ fn Dispatcher.delay(edit self, sender: net.Peer, delay: Delay, now: Moment) {
   }
 
   count = @schedule.delay(delay, now)
-  moved: LogLine = "{count_of_cues(count)} of passage {delay.name.utf8_lossy()}"
-  Log.line("the console at {name_of(sender)} delayed {moved} by {delay.ms} ms")
+  log_delay(sender, delay, count)
   @reply(sender, :delayed(delay.name, count))
-}
-
-fn count_of_cues(count: Int) -> LogLine {
-  if count == 1 { "1 cue" } else { "{count} cues" }
-}
-
-fn Dispatcher.reply(self, sender: net.Peer, reply: Reply) {
-  claim Udp.reply.calls.size == 1
-  claim before Udp.reply(_, peer, bytes) { peer == sender and bytes == reply.bytes() }
-
-  @send(sender, reply.bytes())
 }
 
 fn Dispatcher.answer(edit self, sender: net.Peer, request: Message) {
@@ -466,54 +441,6 @@ fn Dispatcher.answer(edit self, sender: net.Peer, request: Message) {
 fn check_sendable(cue: Cue) fails Unsendable {
   if cue.size() > send_limit { fail :too_large }
   if cue.messages.any(each => requests.is_request(each.address.text)) { fail :request_in_bundle }
-}
-
-fn Dispatcher.send_cues(self, due: [Cue]) {
-  // Every cue is sent, once and in order, unless the server is stopping.
-  claim before Dispatcher.send_cue(_, cue) { due.get(Dispatcher.send_cue.calls.size) == cue }
-  claim Dispatcher.send_cue.calls.size == due.size or is_stopping returned true
-
-  for sent, cue in due {
-    // This lets a shutdown in during a long backlog.
-    if is_stopping() {
-      return Log.line("stopping; cues that were due but weren't sent: {due.size - sent}")
-    }
-
-    @send_cue(cue)
-  }
-}
-
-fn Dispatcher.send_cue(self, cue: Cue) {
-  // A display is only sent its own bundle.
-  claim before Udp.reply(_, peer, bytes) {
-    @displays.by_peer.get(peer) is some(display)
-      and display.bundle_for(cue) is some(bundle)
-      and bytes == bundle
-  }
-
-  // Each one that wants any of the cue is sent one datagram, even if another's couldn't be sent.
-  claim every peer, display in @displays.by_peer {
-    Udp.reply(to: peer).calls.size == if display.wants_any_of(cue) { 1 } else { 0 }
-  }
-
-  var is_wanted = false
-  for peer, display in @displays.by_peer {
-    if display.bundle_for(cue) is some(bundle) {
-      @send(peer, bundle)
-      is_wanted = true
-    }
-  }
-
-  if not is_wanted and cue.messages.first() is some(first) {
-    Log.line("no display is registered for the cue that begins with {first.address.text}")
-  }
-}
-
-// A shutdown would cancel a plain send, and leave a cue with only some of its displays.
-fn Dispatcher.send(self, peer: net.Peer, datagram: [u8]) {
-  if as_cleanup(() => Udp.reply(@socket, peer, datagram)) is not :sent {
-    Log.line("couldn't send to {name_of(peer)}")
-  }
 }
 
 spec fn is_request(packet: Packet) -> Bool {

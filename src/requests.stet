@@ -1,6 +1,7 @@
 // The messages that a display sends to the server itself, and their replies.
 import net
 import ./displays { Displays, Refusal }
+import ./logging { host_and_port }
 import ./osc/address { Address }
 import ./osc/message { Message }
 import ./own_address
@@ -50,7 +51,7 @@ pub fn answer(
 
 // Logs the refusal, and returns the reply.
 fn refuse(verb: Str, peer: net.Peer, refusal: Refusal) -> List<u8> {
-  Log.line("refused to {verb} {name_of(peer)}: {refusal.reason}")
+  Log.line("refused to {verb} {host_and_port(peer)}: {refusal.reason}")
   message.write("{prefix}refused", [:string(refusal.name)])
 }
 
@@ -62,8 +63,4 @@ fn addresses_in(request: Message) -> List<Address> {
     if is_request(wanted.text) { fail Refusal.bad_addresses }
     wanted
   })
-}
-
-pub fn name_of(peer: net.Peer) -> LogLine {
-  if peer.endpoint() is some(endpoint) { "{endpoint}" } else { "a local socket" }
 }

@@ -1,17 +1,20 @@
-// The server's loop. One task owns all of the state, and handles one datagram at a time.
+// The server's loop. One task owns all of the state, and handles one datagram at a time. The parts
+// say what it does with each one.
 part dispatcher/receiving, dispatcher/answering, dispatcher/accepting, dispatcher/sending
 
 import net
 import tasks
 import ./cues { Cue, RunsBackward }
-import ./displays { Displays }
+import ./displays { Displays, OutsideLimits }
 import ./logging { host_and_port, log_delay, log_overdue, log_withdrawal }
 import ./osc/message { Malformed, Message }
 import ./osc/packet { Packet }
 import ./overdue { earliest_overdue, is_overdue }
 import ./own_address
-import ./passages { BadDelay, BadName, Delay, Heading, Reply, Withdrawal }
-import ./requests { UnknownRequest }
+import ./passages { BadDelay, BadName, Delay, Heading, Withdrawal }
+import ./refusals
+import ./replies { Reply }
+import ./requests { BadAddresses, SpareArguments, UnknownRequest }
 import ./schedule { DelayTooLong, Full, Schedule, TooFarAhead }
 
 // No UDP datagram is larger, so none is dropped without a line in the log.
@@ -33,11 +36,7 @@ pub fn serve(socket: net.Socket) -> Bool {
     last Clock.now() returned now and cue.time.has_come(now)
   }
 
-  claim never uses Udp.reply except [
-    Dispatcher.send_cue,
-    Dispatcher.answer_display,
-    Dispatcher.reply,
-  ]
+  claim never uses Udp.reply except [Dispatcher.send_cue, Dispatcher.reply]
 
   // However a wait ends, the cues that are due go out before a datagram is handled, and before the
   // next wait.

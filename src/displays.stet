@@ -12,13 +12,7 @@ pub const max_addresses = 16  // for each display
 // dropped.
 const lease = 60s
 
-pub table Refusal    | reason: LogLine {
-  bad_addresses      | "the arguments must be OSC addresses, with no wildcards"
-  too_many_addresses | "there are too many addresses"
-  too_many_displays  | "there are too many displays"
-  own_address        | "its cues may come back to the server itself"
-  bad_arguments      | "the request takes no arguments"
-}
+pub type OutsideLimits = no_addresses | too_many_addresses | too_many_displays
 
 pub type Display { pub readonly addresses: List<Address>, pub readonly expires: MonotonicTime }
   claim @addresses.size <= max_addresses
@@ -35,7 +29,7 @@ pub fn Displays.register(
   peer: net.Peer,
   take addresses: List<Address>,
   now: MonotonicTime,
-) fails Refusal {
+) fails OutsideLimits {
   claim if fails { identical(self, old self) }
   claim succeeds
     == (1 <= addresses.size <= 16 and ((old @by_peer).has(peer) or (old @by_peer).size < 256))
@@ -47,7 +41,7 @@ pub fn Displays.register(
 
   claim leaves_others_alone(self, old self, peer)
 
-  if addresses.is_empty() { fail :bad_addresses }
+  if addresses.is_empty() { fail :no_addresses }
   if addresses.size > max_addresses { fail :too_many_addresses }
   if @by_peer.size >= max_displays and not @by_peer.has(peer) { fail :too_many_displays }
   @by_peer[peer] = Display { addresses, expires: now + lease }

@@ -11,7 +11,7 @@ test "a display has from one address up to the limit" {
   now = Clock.monotonic()
   most = addresses(["/a"]).flat_map(one => List.filled(max_addresses, one))
   displays.register(stand(1), most, now)
-  expect displays.register(stand(1), [], now) fails :bad_addresses
+  expect displays.register(stand(1), [], now) fails :no_addresses
   expect displays.register(stand(1), most + addresses(["/b"]), now) fails :too_many_addresses
 }
 

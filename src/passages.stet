@@ -1,5 +1,4 @@
-// The messages by which a console names a passage of cues, takes one back or delays one, and the
-// replies that it gets.
+// The messages by which a console names a passage of cues, takes one back or delays one.
 import ./osc/message { Argument, Message }
 import ./osc/packet { Packet }
 import ./osc/time_tag { Milliseconds }
@@ -46,19 +45,16 @@ pub fn remove_heading(edit packet: Packet) -> Heading? fails BadName {
 
 pub type Withdrawal = everything | passage(Name)
 
-// Returns none unless the message asks for a withdrawal.
-pub fn withdrawal_in(request: Message) -> Withdrawal? fails BadName {
-  claim (fails or result is not none) == (request.address.text == "/dispatcher/withdraw")
+pub fn withdrawal_in(request: Message) -> Withdrawal fails BadName {
   claim if request.arguments() returns some([only]) and is_good_name(only) { succeeds }
   claim if request.arguments() returns some([]) { succeeds }
 
   // Arguments that aren't a name are never taken to mean everything.
-  claim if succeeds and result is some(:everything) { request.arguments() returns some([]) }
-  claim if succeeds and result is some(:passage(name)) {
+  claim if succeeds and result is :everything { request.arguments() returns some([]) }
+  claim if succeeds and result is :passage(name) {
     request.arguments() returns some([only]) and spells(only, name)
   }
 
-  if request.address.text != "/dispatcher/withdraw" { return none }
   if name_in(request) is some(name) { :passage(name) } else { :everything }
 }
 
@@ -80,64 +76,23 @@ pub data Delay { name: Name, ms: Milliseconds }
 
 pub data BadDelay {}
 
-// Returns none unless the message asks for a delay.
-pub fn delay_in(request: Message) -> Delay? fails BadDelay {
-  claim (fails or result is not none) == (request.address.text == "/dispatcher/delay")
+pub fn delay_in(request: Message) -> Delay fails BadDelay {
   claim if request.arguments() returns some([name, :int(ms)]) and is_good_name(name) and ms >= 1 {
     succeeds
   }
 
-  claim if succeeds and result is some(delay) {
+  claim if succeeds {
     request.arguments() returns some([name, :int(ms)])
-      and spells(name, delay.name)
-      and ms == delay.ms
+      and spells(name, result.name)
+      and ms == result.ms
   }
 
-  if request.address.text != "/dispatcher/delay" { return none }
   arguments = request.arguments() catch _ { fail BadDelay {} }
   some([name, :int(ms)]) = arguments else fail BadDelay {}
   Delay {
     name: read_name(name) else fail BadDelay {},
     ms: Milliseconds.of(ms) else fail BadDelay {},
   }
-}
-
-// A reply gives its reason by the case's name.
-pub type Reason = runs_backward | request_in_bundle | too_far_ahead | schedule_full
-pub type DelayReason = bad_delay | past_last_tag | too_far_ahead
-
-pub type Reply =
-  | done(heading: Heading, accepted: Int, withdrawn: Int)
-  | withdrew(count: Int)
-  | delayed(name: Name, count: Int)
-  | refused(reason: Reason, name: Name)
-  | refused_delay(reason: DelayReason)
-  | bad_name
-
-// A packet of cues with no heading gets no reply.
-pub fn refusal(heading: Heading?, reason: Reason) -> Reply? { :refused(reason, try heading?.name) }
-
-pub fn Reply.bytes(self) -> List<u8> {
-  match self {
-    :done(heading, accepted, withdrawn) => message.write("/dispatcher/done", [
-      :string(heading.verb.name),
-      :string(heading.name),
-      :int(count(accepted)),
-      :int(count(withdrawn)),
-    ])
-    :withdrew(withdrawn) =>
-      message.write("/dispatcher/done", [:string("withdraw"), :int(count(withdrawn))])
-    :delayed(name, moved) =>
-      message.write("/dispatcher/done", [:string("delay"), :string(name), :int(count(moved))])
-    :refused(reason, name) =>
-      message.write("/dispatcher/refused", [:string(reason.name), :string(name)])
-    :refused_delay(reason) => message.write("/dispatcher/refused", [:string(reason.name)])
-    :bad_name => message.write("/dispatcher/refused", [:string("bad_name")])
-  }
-}
-
-fn count(cues: Int) -> i32 {
-  i32.of(cues) else panic("neither a datagram nor the schedule can hold so many cues")
 }
 
 // ## What the claims mean

@@ -1,3 +1,4 @@
+import ./refusals
 import ./wire
 
 // Reads a heading whose type tags and arguments are `rest`.
@@ -20,6 +21,7 @@ test "a name's limit is in bytes, and not in characters" {
 
 test "a reply has the very bytes of a name that isn't UTF-8" {
   name: [u8; 4] = [0xff, 0xc3, 0, 0]
-  reply = refusal(heading_with(concat([",s\0\0", name])), :schedule_full) else panic("no heading")
+  refusal = refusals.of_cues(heading_with(concat([",s\0\0", name])), :schedule_full, "full")
+  reply = refusal.reply else panic("no heading")
   expect reply.bytes() == concat(["/dispatcher/refused\0,ss\0schedule_full\0\0\0", name])
 }

@@ -1,66 +1,43 @@
-// The messages that a display sends to the server itself, and their replies.
-import net
-import ./displays { Displays, Refusal }
-import ./logging { host_and_port }
+// Reads requests, which are the messages that a display or a console sends to the server itself,
+// outside any bundle. passages.stet reads the arguments of those that name a passage.
 import ./osc/address { Address }
 import ./osc/message { Message }
-import ./own_address
 
 const prefix = "/dispatcher/"
 
+// A request's address is the prefix and then its case's name. `Dispatcher.answer` carries it out.
+pub type Kind = register | unregister | withdraw | delay
+
 pub data UnknownRequest {}
 
+pub data BadAddresses {}
+
+pub data SpareArguments {}
+
+// Whether a message with this address is meant for the server, which may not know it.
 pub fn is_request(address: Str) -> Bool { address.starts_with(prefix) }
 
-// Carries out a request, and returns the reply. An unknown one fails and gets no reply, since two
-// servers that answered each other's replies would never stop.
-pub fn answer(
-  edit displays: Displays,
-  socket: net.Socket,
-  peer: net.Peer,
-  request: Message,
-  now: MonotonicTime,
-) -> List<u8> {
-  // The displays only change by a registration that's accepted, or by a request to unregister that
-  // has no arguments.
-  spec is_unregistering =
-    request.address.text == "/dispatcher/unregister" and request.arguments() returns some([])
-  claim identical(displays, old displays) or Displays.register returned _ or is_unregistering
-  claim if is_unregistering { not displays.by_peer.has(peer) }
-
-  // Unless a stand is told that its request was done, nothing was changed or renewed.
-  claim identical(displays, old displays) or (succeeds and result.starts_with("/dispatcher/done"))
-
-  verb = request.address.text.strip_prefix(prefix) else fail UnknownRequest {}
-  match verb {
-    "register" => {
-      if own_address.leads_back(socket, peer) { fail Refusal.own_address }
-      displays.register(peer, addresses_in(request), now)
-    } catch Refusal(refusal) {
-      return refuse(verb, peer, refusal)
-    }
-    "unregister" => {
-      if request.arguments() is not some([]) { return refuse(verb, peer, :bad_arguments) }
-      displays.unregister(peer)
-    }
-    else => fail UnknownRequest {}
+pub fn kind_of(request: Message) -> Kind fails UnknownRequest {
+  claim every kind: Kind {
+    (succeeds and result == kind)
+      == (request.address.text.strip_prefix("/dispatcher/") == kind.name)
   }
 
-  message.write("{prefix}done", [:string(verb)])
+  word = request.address.text.strip_prefix(prefix) else fail UnknownRequest {}
+  Kind.from_name(word) else fail UnknownRequest {}
 }
 
-// Logs the refusal, and returns the reply.
-fn refuse(verb: Str, peer: net.Peer, refusal: Refusal) -> List<u8> {
-  Log.line("refused to {verb} {host_and_port(peer)}: {refusal.reason}")
-  message.write("{prefix}refused", [:string(refusal.name)])
-}
-
-fn addresses_in(request: Message) -> List<Address> {
-  arguments = request.arguments() else fail Refusal.bad_addresses
+pub fn addresses_in(request: Message) -> List<Address> fails BadAddresses {
+  arguments = (request.arguments() catch _ { fail BadAddresses {} }) else fail BadAddresses {}
   arguments.map(argument => {
-    :string(string) = argument else fail Refusal.bad_addresses
-    wanted = address.read(string) else fail Refusal.bad_addresses
-    if is_request(wanted.text) { fail Refusal.bad_addresses }
+    :string(string) = argument else fail BadAddresses {}
+    wanted = address.read(string) else fail BadAddresses {}
+    if is_request(wanted.text) { fail BadAddresses {} }
     wanted
   })
+}
+
+pub fn check_no_arguments(request: Message) fails SpareArguments {
+  arguments = request.arguments() catch _ { fail SpareArguments {} }
+  if arguments is not some([]) { fail SpareArguments {} }
 }

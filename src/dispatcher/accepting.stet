@@ -8,12 +8,19 @@ type Unsendable = too_large | request_in_bundle
 
 data FromDisplay {}
 
+// Returns the reply, if the packet has a heading.
+//
 // Every check comes before the first send, so that no stand acts on part of a refused packet.
-fn Dispatcher.accept(edit self, sender: net.Peer, heading: Heading?, packet: Packet, now: Moment) {
+fn Dispatcher.accept(
+  edit self,
+  sender: net.Peer,
+  heading: Heading?,
+  packet: Packet,
+  now: Moment,
+) -> Reply? {
   claim if cues.runs_backward(packet) { fails }
-  claim if fails {
-    Udp.reply never called and Dispatcher.reply never called and identical(self, old self)
-  }
+  claim if fails { Udp.reply never called and identical(self, old self) }
+  claim identical(@displays, old @displays)
 
   // Cues are only refused if one of them can't be sent, they may be an echo, or the schedule won't
   // admit them. Otherwise none is more than a day ahead, those that are due go out now, and the
@@ -43,31 +50,28 @@ fn Dispatcher.accept(edit self, sender: net.Peer, heading: Heading?, packet: Pac
   }
 
   // The reply to a heading counts all of the packet's cues, and just those that it displaced.
-  claim if succeeds and heading is not none { Dispatcher.reply called }
-  claim before Dispatcher.reply(_, _, reply) {
+  claim if succeeds { (result is none) == (heading is none) }
+  claim if succeeds and result is some(reply) {
     kept = schedule.without(old @schedule.waiting, passages.replaced_by(heading))
-    reply is :done(named, accepted, withdrawn)
+    reply is :accepted(named, accepted, withdrawn)
       and heading == named
       and cues.split(packet, named.name) returns new_cues
       and accepted == new_cues.size
       and withdrawn == (old @schedule.waiting).size - kept.size
   }
 
-  claim identical(@displays, old @displays)
-
   new_cues = cues.split(packet, heading?.name)
   for cue in new_cues { check_sendable(cue) }
 
   // An echo looks just like a new cue, but never has a heading, since no display is sent one.
   if heading is none and @displays.by_peer.has(sender) { fail FromDisplay {} }
+
   replaced = passages.replaced_by(heading)
   admitted = @schedule.admit(new_cues, now, replaced)
   @send_cues(admitted.due)
   if earliest_overdue(new_cues, now) is some(earliest) { log_overdue(sender, earliest, now) }
   if replaced is some(name) { log_withdrawal(sender, :passage(name), admitted.withdrawn) }
-  if heading is some(named) {
-    @reply(sender, :done(named, new_cues.size, admitted.withdrawn))
-  }
+  :accepted(try heading, new_cues.size, admitted.withdrawn)
 }
 
 fn check_sendable(cue: Cue) fails Unsendable {

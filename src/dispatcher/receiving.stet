@@ -48,12 +48,20 @@ fn Dispatcher.receive(edit self, sender: net.Peer, datagram: [u8], now: Moment) 
     }
   }
 
-  // A heading, a withdrawal or a delay gets one reply, to its sender alone. Other cues get none.
+  // A heading or a known request gets one reply, to its sender alone. Nothing else gets any.
   claim before Dispatcher.reply(_, peer) { peer == sender and Dispatcher.reply never called }
   claim before Dispatcher.reply { packet.read(datagram) returns sent and wants_reply(sent) }
   claim if packet.read(datagram) returns sent and wants_reply(sent) {
     Dispatcher.reply called or check_sendable failed :too_large
   }
+
+  // If it was carried out, it gets the reply that `answer` or `accept` returned, after any cues.
+  claim after Dispatcher.answer returned reply { Dispatcher.reply(_, _, reply) called }
+  claim after Dispatcher.accept returned some(reply) { Dispatcher.reply(_, _, reply) called }
+
+  // Unless a stand is told that its request was done, nothing was changed or renewed.
+  claim identical(@displays, old @displays)
+    or any Udp.reply(_, _, bytes) returned _ { bytes.starts_with("/dispatcher/done") }
 
   // Whatever arrives, no room in the schedule goes to a cue that's more than a day ahead.
   claim every cue in @schedule.waiting {
@@ -61,7 +69,7 @@ fn Dispatcher.receive(edit self, sender: net.Peer, datagram: [u8], now: Moment) 
   }
 
   var heading: Heading? = none
-  {
+  reply: Reply? = {
     var body = packet.read(datagram)
     if body is :message(request) and requests.is_request(request.address.text) {
       @answer(sender, request, now)
@@ -70,38 +78,58 @@ fn Dispatcher.receive(edit self, sender: net.Peer, datagram: [u8], now: Moment) 
       @accept(sender, heading, body, now)
     }
   } catch e {
-    reason: LogLine = match e {
-      Malformed(malformed) => malformed.reason
-      UnknownRequest(_) => "it isn't a request that the server knows"
-      BadName(_) => "a passage's name must be the only argument, and a string of 1 to 64 bytes"
-      BadDelay(_) => "a delay takes just a name of 1 to 64 bytes, and an integer of 1 or more"
-      RunsBackward(backward) => backward.reason()
-      Unsendable(:too_large) => "as a bundle it wouldn't fit in a datagram"
-      Unsendable(:request_in_bundle) => "a request to the server can't be in a bundle"
-      FromDisplay(_) => "cues from a registered display need a heading, since they may be an echo"
-      TooFarAhead(too_far) => too_far.reason()
-      DelayTooLong(:past_last_tag) => "the passage would run past the last time tag, in 2036"
-      DelayTooLong(:too_far_ahead(too_far)) => "once the passage is moved, {too_far.reason()}"
-      Full(_) => "too many cues are waiting"
+    refusal = match e {
+      Malformed(malformed) => refusals.unanswered(malformed.reason)
+
+      // Two servers that answered each other's replies would never stop.
+      UnknownRequest(_) => refusals.unanswered("it isn't a request that the server knows")
+
+      OwnAddress(_) =>
+        refusals.of_register(:own_address, "its cues may come back to the server itself")
+      BadAddresses(_) | OutsideLimits(:no_addresses) => refusals.of_register(
+        :bad_addresses,
+        "the arguments must be OSC addresses, with no wildcards",
+      )
+      OutsideLimits(:too_many_addresses) =>
+        refusals.of_register(:too_many_addresses, "there are too many addresses")
+      OutsideLimits(:too_many_displays) =>
+        refusals.of_register(:too_many_displays, "there are too many displays")
+      SpareArguments(_) => refusals.of_unregister(:bad_arguments, "the request takes no arguments")
+
+      BadName(_) => refusals.of_console(
+        :bad_name,
+        "a passage's name must be the only argument, and a string of 1 to 64 bytes",
+      )
+      BadDelay(_) => refusals.of_console(
+        :bad_delay,
+        "a delay takes just a name of 1 to 64 bytes, and an integer of 1 or more",
+      )
+      DelayTooLong(:past_last_tag) =>
+        refusals.of_console(:past_last_tag, "the passage would run past the last time tag, in 2036")
+      DelayTooLong(:too_far_ahead(too_far)) =>
+        refusals.of_console(:too_far_ahead, "once the passage is moved, {too_far.reason()}")
+
+      RunsBackward(backward) => refusals.of_cues(heading, :runs_backward, backward.reason())
+      Unsendable(:request_in_bundle) => refusals.of_cues(
+        heading,
+        :request_in_bundle,
+        "a request to the server can't be in a bundle",
+      )
+      TooFarAhead(too_far) => refusals.of_cues(heading, :too_far_ahead, too_far.reason())
+      Full(_) => refusals.of_cues(heading, :schedule_full, "too many cues are waiting")
+      FromDisplay(_) => refusals.unanswered(
+        "cues from a registered display need a heading, since they may be an echo"
+      )
+
+      // No datagram has room for both such a cue and a heading.
+      Unsendable(:too_large) => refusals.unanswered("as a bundle it wouldn't fit in a datagram")
     }
 
-    Log.line("refused a packet from {host_and_port(sender)}: {reason}")
-
-    reply: Reply? = match e {
-      Malformed(_) | UnknownRequest(_) | FromDisplay(_) => none
-      BadName(_) => :bad_name
-      BadDelay(_) => :refused_delay(:bad_delay)
-      RunsBackward(_) => passages.refusal(heading, :runs_backward)
-      Unsendable(:too_large) => none  // No datagram has room for both such a cue and a heading.
-      Unsendable(:request_in_bundle) => passages.refusal(heading, :request_in_bundle)
-      TooFarAhead(_) => passages.refusal(heading, :too_far_ahead)
-      DelayTooLong(:past_last_tag) => :refused_delay(:past_last_tag)
-      DelayTooLong(:too_far_ahead(_)) => :refused_delay(:too_far_ahead)
-      Full(_) => passages.refusal(heading, :schedule_full)
-    }
-
-    if reply is some(refusal) { @reply(sender, refusal) }
+    refusal.log(sender)
+    refusal.reply
   }
+
+  if reply is some(owed) { @reply(sender, owed) }
 }
 
 // ## What the claims mean
@@ -110,9 +138,7 @@ fn Dispatcher.receive(edit self, sender: net.Peer, datagram: [u8], now: Moment) 
 spec fn was_refused(dispatcher: Dispatcher, earlier: Dispatcher) -> Bool {
   Dispatcher.send_cue never called
     and Udp.reply.calls.size == Dispatcher.reply.calls.size
-    and (every Dispatcher.reply(_, _, reply) returned _ {
-      reply is :refused(_, _) | :refused_delay(_) | :bad_name
-    })
+    and (every Dispatcher.reply(_, _, reply) returned _ { reply is :refused(_, _) })
     and identical(dispatcher, earlier)
     and Log.line called
 }
@@ -121,16 +147,10 @@ spec fn is_request(packet: Packet) -> Bool {
   packet is :message(message) and message.address.text.starts_with("/dispatcher/")
 }
 
-spec fn is_withdrawal(packet: Packet) -> Bool {
-  packet is :message(message) and message.address.text == "/dispatcher/withdraw"
-}
-
-spec fn is_delay(packet: Packet) -> Bool {
-  packet is :message(message) and message.address.text == "/dispatcher/delay"
-}
-
 spec fn wants_reply(packet: Packet) -> Bool {
-  passages.has_heading(packet) or is_withdrawal(packet) or is_delay(packet)
+  :message(message) = packet else return passages.has_heading(packet)
+  message.address.text is "/dispatcher/register" | "/dispatcher/unregister" | "/dispatcher/withdraw"
+    | "/dispatcher/delay"
 }
 
 // The packet has only such messages as the server sends on to displays.

@@ -29,6 +29,10 @@ type Heard = datagram(net.Peer) | none_unread | nothing | socket_failed
 
 type Dispatcher { socket: net.SocketId, displays: Displays, schedule: Schedule }
 
+fn Dispatcher.new(socket: net.Socket) -> Dispatcher {
+  Dispatcher { socket: socket.id(), displays: displays.new(), schedule: schedule.new() }
+}
+
 // Returns true once it's canceled, or false if the socket fails.
 pub fn serve(socket: net.Socket) -> Bool {
   // No cue goes out before its time, and nothing else goes out but replies.
@@ -104,12 +108,7 @@ pub fn serve(socket: net.Socket) -> Bool {
     last listen() returned :socket_failed
   }
 
-  var dispatcher = Dispatcher {
-    socket: socket.id(),
-    displays: displays.new(),
-    schedule: schedule.new(),
-  }
-
+  var dispatcher = Dispatcher(socket)
   var datagram = List<u8>()
   while not is_stopping() {
     datagram.clear()

@@ -79,12 +79,7 @@ test "a socket that fails is noticed even when there's no time to wait" {
 
 test "a shutdown that cuts a backlog short logs how much of it wasn't sent" {
   socket = net.listen_udp("127.0.0.1", 9000)
-  dispatcher = Dispatcher {
-    socket: socket.id(),
-    displays: displays.new(),
-    schedule: schedule.new(),
-  }
-
+  dispatcher = Dispatcher(socket)
   backlog = List.filled(3, cues.split(packet.read(wire.message("/page")))[0])
   tasks.cancel_when(() => dispatcher.send_cues(backlog), () => {})
   expect Log.lines == ["stopping; cues that were due but weren't sent: 3"]
@@ -93,12 +88,7 @@ test "a shutdown that cuts a backlog short logs how much of it wasn't sent" {
 // A reply has no reason for a cue that's too large, and needs none.
 test "the largest cue that can be read with a heading can be sent" {
   socket = net.listen_udp("127.0.0.1", 9000)
-  var dispatcher = Dispatcher {
-    socket: socket.id(),
-    displays: displays.new(),
-    schedule: schedule.new(),
-  }
-
+  var dispatcher = Dispatcher(socket)
   largest = headed("passage", "A", [wire.message("/page", ["x".repeat(65_467)])])
   expect largest.size <= receive_limit < largest.size + 4
   dispatcher.receive(net.fake_sender([127, 0, 0, 1], 9001), largest, Clock.now())

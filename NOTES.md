@@ -51,7 +51,8 @@ None.
   100 ms. A registration's 60 seconds don't depend on it.
 - The 24 hours and a packet's lateness are judged by the clock's reading as the server takes the
   packet from the port, before it sends any cues that are due.
-- A bundle with no message anywhere in it is never too far ahead. Nor is a delay with no cue to move.
+- A bundle with no message anywhere in it is never too far ahead. Nor is a delay with no cue to
+  move.
 - Only the tag 1 is immediate. The tag 0, or one that has wrapped around in 2036, is read as a time
   since 1900, so it's overdue.
 

@@ -1,13 +1,61 @@
 # Rehearsal Cue Dispatcher
 
-A UDP server that takes Open Sound Control 1.0 cues from a conductor's console, holds each until its
-time tag is due, and sends it as a bundle to the music stand displays that registered for its
-addresses. If a nested bundle is timed earlier than the one around it, the whole packet is refused,
-and the reason is logged to standard error. The console can withdraw, replace or delay cues that
-are waiting.
+During an orchestra rehearsal, the conductor's console sends cues, such as a page turn or a place to
+restart, for the displays on the players' music stands. This UDP server takes those cues in Open
+Sound Control (OSC) 1.0, holds each until it's due, and sends it to the displays that registered for
+its addresses. The console can withdraw, replace or delay cues that are waiting.
+
+An OSC message has an address, such as `/violin/page`, and some arguments. A bundle holds messages
+or further bundles, and has a time tag that says when they take effect. A cue is all of one packet's
+messages that have the same tag, in the packet's order, however they're nested. If a nested bundle
+is timed earlier than the one around it, the whole packet is refused, and the reason is logged.
+
+## Running it
 
     stet build
     tmp/main --listen 127.0.0.1:9000
+
+The server prints `listening on 127.0.0.1:9000`, and writes its log to standard error. Leave it
+running, and run this Python 3 program. It registers a stand, and cues a turn to page 12 for a
+second later.
+
+```python
+import socket, struct, time
+
+def osc(address, *arguments):
+    """Returns a message whose arguments are strings and integers."""
+    def field(value):
+        if isinstance(value, int):
+            return struct.pack(">i", value)
+        return value.encode() + b"\0" * (4 - len(value.encode()) % 4)
+    types = "," + "".join("i" if isinstance(each, int) else "s" for each in arguments)
+    return b"".join(map(field, [address, types, *arguments]))
+
+def bundle(seconds, *elements):
+    """Returns a bundle that's due in so many seconds, or is immediate if that's 0."""
+    tag = int((time.time() + 2208988800 + seconds) * 2**32) if seconds else 1
+    sized = [struct.pack(">i", len(each)) + each for each in elements]
+    return b"".join([b"#bundle\0", struct.pack(">Q", tag), *sized])
+
+server = ("127.0.0.1", 9000)
+stand = socket.socket(type=socket.SOCK_DGRAM)
+console = socket.socket(type=socket.SOCK_DGRAM)
+
+stand.sendto(osc("/dispatcher/register", "/violin/page"), server)
+assert stand.recv(65536) == osc("/dispatcher/done", "register")
+print("The stand is registered.")
+
+start = time.time()
+turn = bundle(1, osc("/violin/page", 12))
+console.sendto(turn, server)
+assert stand.recv(65536) == turn
+print(f"The stand got page 12 after {time.time() - start:.1f} s.")
+```
+
+It prints the first of these lines at once, and the other a second later.
+
+    The stand is registered.
+    The stand got page 12 after 1.0 s.
 
 To serve real stands, listen on `0.0.0.0:9000`, and keep the console's clock in step with the
 server's. Use a closed network: OSC has no sign-in, so anyone who can reach the port can send cues,
@@ -18,21 +66,11 @@ port, even with `SO_REUSEPORT`.
 SIGTERM stops the server. It saves nothing, so waiting cues are lost then. Its log counts them, but
 the console isn't told: after a restart, a delay counts 0 cues, as if the passage had been played.
 
-This Python registers a display, cues a page turn for a second later, and prints what it gets:
-
-```python
-import socket, struct, time
-
-server = ("127.0.0.1", 9000)
-stand, console = (socket.socket(type=socket.SOCK_DGRAM) for _ in range(2))
-stand.sendto(b"/dispatcher/register\0\0\0\0,s\0\0/violin/page\0\0\0\0", server)
-print(stand.recv(65536))
-
-tag = struct.pack(">Q", int((time.time() + 2208988800 + 1) * 2**32))
-turn = b"/*/page\0,i\0\0" + struct.pack(">i", 12)
-console.sendto(b"#bundle\0" + tag + struct.pack(">i", len(turn)) + turn, server)
-print(stand.recv(65536))
-```
+| Exit code | When |
+|-|-|
+| 0 | SIGTERM or Ctrl-C stopped the server, or it was asked for `--help`. |
+| 1 | It couldn't listen, as when the port is in use, or couldn't keep other programs off the port, or its socket failed. |
+| 2 | An option is missing or bad. |
 
 ## Displays
 
@@ -234,86 +272,116 @@ The numbers are those of the rules in NOTES.md. No proof reaches the network, th
 or a stand. So the proofs begin when the server reads a datagram, and to "send" is to ask the system
 to send one.
 
-These are proved, apart from the gaps that are listed after them:
-- **Never early (1).** The server only starts to send a cue once it has seen the clock reach the
-  cue's time tag.
-- **Never held back (2).** Whenever the server wakes, it sends all the waiting cues that are due,
-  earliest first. Only then does it handle a datagram, so nothing overtakes, withdraws or delays a
-  cue that was due as the datagram was read. It never plans to sleep past a waiting cue's time.
-- **Due cues go out once (2).** Each cue that's due is sent once to every display that wants it,
-  even if another send fails. Only a shutdown cuts that short. Adding cues to the schedule, or
-  taking out the due ones, loses and repeats none. Those with the same time keep their order.
-- **Read as it was sent (2, 3, 4).** Every read has room for the largest datagram, and each one
-  that's read is handled. Parsing keeps its tags, nesting, messages, addresses and order. A
-  well-formed packet only fails to parse if it's nested too deeply.
-- **Refused whole (3).** A packet is refused if any bundle in it is earlier than the one around it.
-  A packet that's refused for any reason is logged, changes neither the waiting cues nor the
-  displays, and sends nothing but a refusal to its sender. For a display's request, see below.
-- **No echo (11).** A packet of cues with no heading is refused if its sender is registered as it's
-  read. So is any packet of such messages as displays are sent, however they're bundled.
-- **Otherwise accepted.** A parsed packet of cues is only refused for a bad name, backward timing, a
-  cue that's too large for a datagram, a `/dispatcher/` address other than its heading, coming from
-  a registered display with no heading, a cue that's too far ahead, or a full schedule. Otherwise
-  its due cues are sent at once, however late they are (2), and the others wait.
-- **Lateness is noticed.** A packet of cues is reported to the log as overdue once if it's accepted
-  with a cue that's more than 1 second late and isn't immediate, and otherwise never. That's to the
-  clock's microsecond.
-- **Withdrawn exactly (8, 9).** A withdrawal with a good name removes every waiting cue of that
-  passage, and the others keep their times and their order. One with no argument removes them all. A
-  cue stops waiting before any display is sent it, so none is both sent and withdrawn.
-- **Replaced whole (3, 9).** A replacement either changes nothing, or withdraws all of the old cues
-  and accepts all of the new. Its room is judged as if the old ones had gone.
-- **Delayed whole (1, 3, 7, 10).** A delay with good arguments moves every waiting cue of its passage
-  by its milliseconds, rounded up to a unit of the tag. They keep their order, and follow others
-  with the same tag. Other cues keep their times and their order. It's refused instead, and moves
-  nothing, exactly when a cue would pass the last tag in 2036 or be more than 24 hours ahead.
-- **One reply (8).** A parsed heading, withdrawal or delay gets one reply, which goes to its sender.
-  If it's carried out, the counts are exactly the cues accepted, withdrawn or moved.
-- **At most a day ahead (7).** A packet is refused if any of its cues is more than 24 hours ahead as
-  the server reads it. No other packet of cues is refused as too far ahead.
-- **Together and in order (4).** A packet's messages make one cue for each time, with none lost or
-  repeated. A display is sent one bundle for a cue, with the cue's tag and exactly the messages that
-  it wants, unchanged and in their original order.
-- **Only to registered displays (5).** Cues are sent to nobody else, and no request changes another
-  display's registration. A display only times out once its 60 seconds have passed, and the server
-  has caught up with the cues and datagrams from that time. So a renewal counts even if it's read
-  late, though not if a full buffer dropped it.
-- **A refused request changes nothing (3).** A request only changes or renews a registration if
-  its reply is `done`. That takes an accepted registration, or unregistering with no arguments. No
-  registration is accepted until its sender has passed the check for the server's own address.
-- **Not stopped by the network (6).** The loop only ends for a shutdown or a broken socket. No
-  datagram ends it, and nor does the network's report of an undelivered one.
-- **Within limits (6).** The waiting cues, their bytes as bundles, the displays and their addresses
-  stay within their limits.
-- No index or arithmetic in the server's own code can fail, apart from the sum that adds to the
-  schedule's bytes. That, the stack's depth, and that a reply's counts fit in 32 bits are checked at
-  run time.
+### Cues go out on time (1, 2, 7)
 
-Only tested:
-- **That nothing else loses a waiting cue or a registration (2).** The steps above are each proved,
-  but not that the loop leaves the schedule and the displays alone between them.
-- **That a withdrawal or a delay with bad arguments is refused,** and so removes or moves nothing.
-- **Which messages a display wants (5),** that is, matching addresses and wildcards.
-- **Which addresses are the server's own (2),** and so that it never sends itself a cue. Listening
-  on every address is only tried on a simulated network.
-- That no other program can share the port.
-- That the server wakes on time, still reads datagrams while it's behind, and drops a silent display
-  promptly.
-- Which messages are well formed, reading a request's arguments, writing a reply as bytes, and
-  acting on a display's requests, including that a refused one is logged.
-- Which reason a refusal gives, and what the log's lines say, including their times.
-- The figures in the limits on waiting cues, their bytes, an address's length and a packet's levels.
-- That no datagram has room for both a heading and a cue that's too large to send. Such a packet
-  would get no reply.
-- That parsing and matching always finish, and that bursts fit and their losses are counted.
-- Starting and stopping, including that a shutdown leaves no cue with just some of its displays,
-  unless a send is blocked.
+It's proved that the server only starts to send a cue once it has seen the clock reach the cue's
+time tag, and never plans to sleep past a waiting cue's time. Whenever it wakes, it sends all the
+waiting cues that are due, earliest first. Only then does it handle a datagram, so nothing
+overtakes, withdraws or delays a cue that was due as the datagram was read. An accepted packet's due
+cues are sent at once, however late they are, and the others wait.
 
-Speed and memory were measured by hand. These are the main tests:
+The two checks on a console's clock are proved too. A packet is refused if any of its cues is more
+than 24 hours ahead as the server reads it, and no other packet of cues is refused as too far ahead.
+A packet is reported to the log as overdue once if it's accepted with a cue that's more than
+1 second late and isn't immediate, and otherwise never. That's to the clock's microsecond.
+
+It's only tested that the server wakes on time, and still reads datagrams while it's behind.
+
+### A stand gets its own cues, whole and once (2, 4, 5, 11)
+
+It's proved that every read has room for the largest datagram, and each one that's read is handled.
+Parsing keeps its tags, nesting, messages, addresses and order. Its messages make one cue for each
+time, with none lost or repeated. Adding cues to the schedule, or taking out the due ones, loses and
+repeats none, and those with the same time keep their order.
+
+It's also proved that each due cue is sent once to every registered display that wants it, and to
+nobody else, even if another send fails. Only a shutdown cuts that short. The display is sent one
+bundle, with the cue's tag and exactly the messages that it wants, unchanged and in their original
+order. It can't echo a cue to the others, since a packet of cues with no heading is refused if its
+sender is registered as it's read. So is any packet from it of such messages as displays are sent,
+however they're bundled.
+
+These are only tested:
+- A display wants the messages whose addresses and wildcards match its own.
+- Nothing else loses a waiting cue or a registration. The steps are each proved, but not that the
+  loop leaves the schedule and the displays alone between them.
+- The server knows which addresses are its own, and so never sends itself a cue. Listening on every
+  address is only tried on a simulated network.
+- A shutdown leaves no cue with just some of its displays, unless a send is blocked.
+
+### A refusal does nothing (3)
+
+It's proved that a packet is refused if any bundle in it is earlier than the one around it. A packet
+or a request that's refused for any reason is logged, changes neither the waiting cues nor the
+displays, and sends nothing but a refusal to its sender.
+
+It's also proved that good cues aren't refused. A well-formed packet only fails to parse if it's
+nested too deeply. A parsed packet of cues is only refused for a bad name, backward timing, a cue
+that's too large for a datagram, a `/dispatcher/` address other than its heading, coming from a
+registered display with no heading, a cue that's too far ahead, or a full schedule.
+
+Only tests check which messages are well formed, how a request's arguments are read, and that a
+withdrawal or a delay with bad ones is refused. The same goes for which reason a refusal gives, and
+for what the log's lines say, including their times and their order.
+
+### The console changes just the passage that it names (3, 7, 8, 9, 10)
+
+These are proved:
+- A withdrawal with a good name removes every waiting cue of that passage, and the others keep their
+  times and their order. One with no argument removes them all. A cue stops waiting before any
+  display is sent it, so none is both sent and withdrawn.
+- A replacement either changes nothing, or withdraws all of the old cues and accepts all of the new.
+  Its room is judged as if the old ones had gone.
+- A delay with good arguments moves every waiting cue of its passage by its milliseconds, rounded up
+  to a unit of the tag. They keep their order, and follow others with the same tag. Other cues keep
+  their times and their order. It's refused instead, and moves nothing, exactly when a cue would
+  pass the last tag in 2036 or be more than 24 hours ahead.
+- A parsed heading, withdrawal or delay gets one reply, which goes to its sender. If it's carried
+  out, the counts are exactly the cues accepted, withdrawn or moved.
+
+Writing a reply as bytes is only tested. So is the fact that no datagram has room for both a heading
+and a cue that's too large to send. Such a packet would get no reply.
+
+### A stand keeps its registration (3, 5)
+
+It's proved that no request changes another display's registration. A request to register or
+unregister gets one reply, and only changes or renews a registration if that reply is `done`. That
+takes an accepted registration, or unregistering with no arguments. No registration is accepted
+until its sender has passed the check for the server's own address.
+
+It's also proved that a display only times out once its 60 seconds have passed, and the server has
+caught up with the cues and datagrams from that time. So a renewal counts even if it's read late,
+though not if a full buffer dropped it.
+
+It's only tested that a good request registers the addresses that it lists, and that a silent
+display is dropped promptly.
+
+### The server keeps running (6)
+
+It's proved that the loop only ends for a shutdown or a broken socket. No datagram ends it, and nor
+does the network's report of an undelivered one. The waiting cues, their bytes as bundles, the
+displays and their addresses stay within their limits. No index or arithmetic in the server's own
+code can fail, apart from the sum that adds to the schedule's bytes. That, the stack's depth, and
+that a reply's counts fit in 32 bits are checked at run time.
+
+These are only tested:
+- The limits on waiting cues, their bytes, an address's length and a packet's levels have the
+  figures that are given above.
+- Parsing and matching always finish.
+- Bursts fit, and their losses are counted.
+- The server starts and stops as described, and no other program can share its port.
+
+Speed and memory were measured by hand.
+
+### Running the checks
+
+`stet prove --thorough` checks the proofs, and `stet test --thorough --scripts` runs the tests.
+These are the main ones:
 - src/main.tests runs the real `main` on a simulated network and clock.
-- src/dispatcher.tests runs the loop under unbroken traffic, slow or blocked sends, socket failures,
-  echoes, forged senders and a clock that's set, and compares it with a plain model on generated
-  registrations, packets, withdrawals, replacements, delays and waits.
+- src/dispatcher.tests runs the loop under unbroken traffic and socket failures.
+- src/tests/ has a file for each other topic, such as delays, echoes, forged senders and slow or
+  blocked sends. Its model.tests compares the loop with a plain model on generated registrations,
+  packets, withdrawals, replacements, delays and waits.
 - src/osc/pattern.tests compares pattern matching with a slow matcher.
 - test/largest.py runs the built server at each limit, with real sockets, bursts and damaged
-  packets, and tries to share its port.
+  packets. It also starts it with bad options, and tries to share its port.

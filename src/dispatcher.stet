@@ -90,9 +90,9 @@ pub fn serve(socket: net.Socket) -> Bool {
   }
 
   // But no wait runs past the end of a lease, and an empty port ends those that have run out.
-  claim before listen(_, _, limit) {
-    last Dispatcher.time_to_wait() returned limit
-      and after listen returned :none_unread { Displays.remove_expired called }
+  claim before listen(_, _, limit) { last Dispatcher.time_to_wait() returned limit }
+  claim before listen {
+    after listen returned :none_unread { Displays.remove_expired called }
   }
 
   // A lease begins by the clock's own reading, so none is cut short.
